@@ -46,6 +46,8 @@ pub fn Ropes.around(crowd: [Value], policy: Policy) -> Ropes {
 
   // No round can empty the room.
   claim any value in crowd { result.admits(value) }
+  claim never panics
+  claim terminates
 
   match policy.rule {
     :mean => around_mean(crowd, policy.reach)
@@ -104,6 +106,8 @@ fn around_mean(crowd: [Value], reach: Reach) -> Ropes {
   var scatter: i128 = 0
   for at, value in crowd {
     invariant scatter == crowd[..at].sum(it => squared_gap(it, count, total))
+
+    invariant 0 <= scatter <= at * max_square
 
     scatter += squared_gap(value, count, total)
   }
