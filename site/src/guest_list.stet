@@ -1,0 +1,103 @@
+// A list of named numbers, and how it's read from what someone typed or pasted.
+import json { Json }
+import unicode
+import ./numbers { Misread, Places, Written }
+import ./ropes { Value, max_guests }
+
+// A list as it was typed, with one guest on each line.
+pub data Sheet { title: Text = "", unit: Text = "", lines: Text = "" }
+pub Sheet is Json
+
+// Two guests may share a name, so each is known by their position in the list.
+pub data Guest { name: Text, value: Value }
+
+pub data GuestList { title: Text, unit: Text, places: Places, guests: List<Guest> }
+  where 1 <= guests.size <= max_guests
+
+pub type Fault = misread(Misread) | several_numbers | too_long_for_list
+pub data BadLine { number: Int, text: Text, fault: Fault }
+pub type Refusal = empty | too_many(count: Int) | bad_lines(List<BadLine>)
+
+data Entry { line_number: Int, line: Text, name: Text, number: Written }
+
+// Every line that isn't blank becomes a guest, or else the whole sheet is refused. A guest who was
+// quietly skipped would move the ropes for everyone.
+pub fn read(sheet: Sheet) -> GuestList {
+  entries = read_entries(sheet.lines)
+  if entries.size > max_guests { fail Refusal.too_many(entries.size) }
+  places = entries.map(entry => entry.number.places).max() else fail Refusal.empty
+
+  var guests = List<Guest>()
+  for index, entry in entries {
+    value = entry.number.in_places(places) else {
+      bad = BadLine { number: entry.line_number, text: entry.line, fault: :too_long_for_list }
+      fail Refusal.bad_lines([bad])
+    }
+
+    guests.push(Guest { name: or_else(entry.name, "Guest {index + 1}"), value })
+  }
+
+  GuestList { title: or_else(sheet.title, "Our list"), unit: sheet.unit.trim(), places, guests }
+}
+
+fn or_else(text: Str, fallback: Str) -> Text {
+  if text.is_blank() { fallback } else { text.trim() }
+}
+
+fn read_entries(lines: Str) -> List<Entry> {
+  var entries = List<Entry>(), bad_lines = List<BadLine>()
+  for index, untrimmed in lines.lines() {
+    line = unicode.trim(untrimmed)
+    if line.is_empty() { continue }
+    (name, number) = read_line(line) catch fault {
+      bad_lines.push(BadLine { number: index + 1, text: line, fault })
+      continue
+    }
+
+    entries.push(Entry { line_number: index + 1, line, name, number })
+  }
+
+  if not bad_lines.is_empty() { fail Refusal.bad_lines(bad_lines) }
+  entries
+}
+
+const separators = ascii_set(" \t,;:=")
+
+fn read_line(line: Str) -> (Text, Written) {
+  var number_start = line.size
+  while number_start > 0 and not separates(line, number_start - 1) { number_start -= 1 }
+  var name_end = number_start
+  while name_end > 0 and separators.has(line[name_end - 1]) { name_end -= 1 }
+  (name, gap, last) = (line[..name_end], line[name_end..number_start], line[number_start..])
+
+  number = numbers.read(last) catch misread { fail Fault.misread(misread) }
+
+  // "Player 1,172" could be Player 1 with 172, or Player with 1172.
+  if last.has(',') and gap is "" | " " | "," { fail Fault.misread(:unclear_comma) }
+  if holds_a_number(name) { fail Fault.several_numbers }
+  (Text(name), number)
+}
+
+// A comma or a colon between two digits is taken as part of the number, so that 1:30 is refused
+// and isn't read as 30.
+fn separates(line: Str, at: Int) -> Bool {
+  is_between_digits = 0 < at < line.size - 1 and line[at - 1].is_digit() and line[at + 1].is_digit()
+  separators.has(line[at]) and not (is_between_digits and line[at] is ',' | ':')
+}
+
+// A name may be a year or end in a digit, but a further column or a row of numbers is a mistake.
+fn holds_a_number(name: Str) -> Bool {
+  columns = name.replace("\t", ",").replace(";", ",")
+  if columns.cut_last(',') is (_, some(last)) { return numbers.is_number(last.trim()) }
+  name.has(' ') and name.split(' ').all(word => numbers.is_number(word))
+}
+
+pub fn GuestList.values(self) -> List<Value> { @guests.map(guest => guest.value) }
+
+pub fn GuestList.number(self, value: Value) -> Text { numbers.write(value, @places) }
+
+pub fn GuestList.amount(self, value: Value) -> Text { @with_unit(@number(value)) }
+
+pub fn GuestList.with_unit(self, number: Str) -> Text {
+  if @unit.is_empty() { number } else { "{number} {@unit}" }
+}
