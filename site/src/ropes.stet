@@ -80,9 +80,10 @@ proof fn square_between(low: Int, number: Int, high: Int) {
 // anything.
 fn Ropes.overshoot(self, value: Value) -> i128 {
   match @measures {
-    // |value - mean| against reach × the sample standard deviation, with both sides squared.
+    // |value - mean| against reach × the sample standard deviation, with both sides squared. A lone
+    // guest's deviation is taken to be zero.
     :mean(count, total, scatter) =>
-      100 * (count - 1) * squared_gap(value, count, total) - @reach * @reach * scatter
+      100 * max(count - 1, 1) * squared_gap(value, count, total) - @reach * @reach * scatter
     :median(twice_median, four_mads) => 20 * (2 * value - twice_median).abs() - @reach * four_mads
     :quartiles(twice_lower, twice_upper) => {
       past_quartile = max(twice_lower - 2 * value, 2 * value - twice_upper)
@@ -117,7 +118,7 @@ fn around_mean(crowd: [Value], reach: Reach) -> Ropes {
   spec least = squared_gap(nearest, count, total)
   proof sum_le(crowd, _ => least, it => squared_gap(it, count, total))
   prove 0 <= count * least <= scatter
-  prove 100 * (count - 1) * least <= reach * reach * scatter
+  prove 100 * max(count - 1, 1) * least <= reach * reach * scatter
   ropes = Ropes { measures: :mean(count, total, scatter), reach }
   prove ropes.admits(nearest)
   ropes

@@ -33,6 +33,7 @@ test "the quartiles leave out the middle guest of an odd crowd" {
 
 test "a crowd that's all alike stands on both ropes" (rule: Rule, reach: Reach) {
   expect_ropes_on(ropes_of([7, 7, 7], rule, reach), 7, 7)
+  expect_ropes_on(ropes_of([7], rule, reach), 7, 7)
 }
 
 test "a guest who is alone stays" (rule: Rule, reach: Reach, value: Value) {

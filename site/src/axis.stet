@@ -1,0 +1,52 @@
+// A number line: which values are in view, and where each is drawn.
+
+pub data Axis { low: F64, high: F64, left: F64, right: F64 }
+
+// Even a crowd that's all alike gets this many units of floor.
+const least_span = 4.0
+
+// An axis from `left` to `right` that shows all of these values, with a little room at each end.
+pub fn Axis.showing(values: [F64], left: F64, right: F64) -> Axis {
+  require not values.is_empty()
+
+  var least = values[0], most = values[0]
+  for value in values { (least, most) = (min(least, value), max(most, value)) }
+  half_span = max((most - least) * 1.12, least_span) / 2.0
+  middle = (least + most) / 2.0
+  Axis { low: middle - half_span, high: middle + half_span, left, right }
+}
+
+pub fn Axis.units_per_pixel(self) -> F64 { (@high - @low) / (@right - @left) }
+
+pub fn Axis.x(self, value: F64) -> F64 { @left + (value - @low) / @units_per_pixel() }
+
+pub fn Axis.shows(self, value: F64) -> Bool { @low <= value <= @high }
+
+// Round values in view, at least `gap` pixels apart.
+pub fn Axis.ticks(self, gap: F64) -> List<Int> {
+  step = round_step(gap * @units_per_pixel())
+  var ticks = List<Int>()
+  var tick = whole((@low / F64(step)).ceil()) * step
+  while F64(tick) <= @high {
+    ticks.push(tick)
+    tick += step
+  }
+
+  ticks
+}
+
+// The first of 1, 2, 5, 10, 20 and so on that's large enough.
+fn round_step(least: F64) -> Int {
+  var power = 1
+  loop {
+    for factor in [1, 2, 5] {
+      if F64(factor * power) >= least { return factor * power }
+    }
+
+    power *= 10
+  }
+}
+
+fn whole(number: F64) -> Int {
+  number.to_int() else panic("an axis is near the guests' values")
+}

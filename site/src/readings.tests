@@ -1,0 +1,48 @@
+import ./ropes { Policy, Reach, Rule }
+
+fn ropes_of(crowd: [Value], rule: Rule, reach: Reach) -> Ropes {
+  Ropes.around(crowd.sorted(), Policy { rule, reach })
+}
+
+test "each rule's measures" {
+  expect of(ropes_of([10, 20, 30], :mean, 25))
+    == Reading { low_anchor: 20.0, high_anchor: 20.0, spread: 10.0, low: -5.0, high: 45.0 }
+  expect of(ropes_of([0, 4, 5, 20], :median, 30))
+    == Reading { low_anchor: 4.5, high_anchor: 4.5, spread: 2.5, low: -3.0, high: 12.0 }
+  expect of(ropes_of([2, 4, 8, 14], :quartiles, 10))
+    == Reading { low_anchor: 3.0, high_anchor: 11.0, spread: 8.0, low: -5.0, high: 19.0 }
+}
+
+test "only an exact measure loses its last zeros" {
+  expect [35.0, 35.5, 35.001, -0.001, 1234.567].map(measure => write(measure, 0))
+    == ["35", "35.5", "35.00", "0.00", "1,234.57"]
+  expect write(170.0, 2) == "1.70"
+}
+
+test "a rope isn't rounded onto a value that it shuts out" {
+  // The high rope is at 77.997.
+  crowd: List<Value> = [
+    3, 9, 12, 14, 15, 16, 17, 18, 19, 20, 20, 21, 22, 23, 24, 25, 27, 28, 31, 34, 39, 46, 54, 65,
+    80, 110,
+  ]
+  expect write_ropes(ropes_of(crowd, :mean, 20), 0) == ("−17.07", "77.99")
+  expect write_ropes(ropes_of(crowd.map(value => -value), :mean, 20), 0) == ("−77.99", "17.07")
+}
+
+fn in_hundredths(text: Str) -> Int {
+  Int(
+    (numbers.read(text) catch _ { panic("a rope is a number") }).in_places(2) else panic("it fits")
+  )
+}
+
+test "the printed ropes give the true verdict" (
+  first: i8,
+  rest: List<i8>,
+  rule: Rule,
+  reach: Reach,
+) {
+  ropes = ropes_of(([first] + rest[..min(rest.size, 40)]).map(number => Value(number)), rule, reach)
+  (low_text, high_text) = write_ropes(ropes, 0)
+  (low, high) = (in_hundredths(low_text), in_hundredths(high_text))
+  for value in -300..=300 { expect ropes.admits(value) == (low <= 100 * value <= high) }
+}
