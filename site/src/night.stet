@@ -1,0 +1,61 @@
+// One room's evening as it's played: whom it's about, and how far it has got.
+import ./evening { Evening, RollCall }
+import ./guest_list { GuestList }
+import ./ropes { Policy, Ropes, Rule }
+
+pub type Night { pub readonly list: GuestList, pub readonly evening: Evening }
+
+pub fn Night.new(list: GuestList, policy: Policy) -> Night {
+  Night { list, evening: Evening(list.values(), policy) }
+}
+
+pub fn Night.rule(self) -> Rule { @evening.policy.rule }
+
+pub fn Night.last_round(self) -> Int { @evening.rounds.size - 1 }
+
+// A round that removes someone takes two beats: they're picked out, and then they leave. The round
+// that removes nobody takes one.
+pub type Phase = spotlight | door | closed
+pub data Beat { round: Int, phase: Phase }
+
+pub fn Night.last_step(self) -> Int { 2 * @last_round() }
+
+pub fn Night.beat(self, step: Int) -> Beat {
+  if step >= @last_step() { return Beat { round: @last_round(), phase: :closed } }
+  Beat { round: step / 2, phase: if step % 2 == 0 { :spotlight } else { :door } }
+}
+
+pub fn Beat.rounds_done(self) -> Int {
+  if @phase == :door { @round + 1 } else { @round }
+}
+
+pub fn Night.ropes(self, round: Int) -> Ropes { @evening.rounds[round].ropes }
+
+pub fn Night.roll_call(self, beat: Beat) -> RollCall {
+  @evening.roll_call(@list.values(), beat.rounds_done())
+}
+
+pub fn Night.exit_round(self, guest: Int) -> Int? { @evening.exit_round(@list.guests[guest].value) }
+
+pub type Standing = dancing | on_rope | spotted | outside
+
+pub fn Night.standing(self, guest: Int, beat: Beat) -> Standing {
+  value = @list.guests[guest].value
+  ropes = @ropes(beat.round)
+  if not @evening.is_inside_after(beat.rounds_done(), value) { return :outside }
+  if not ropes.admits(value) { return :spotted }
+  if ropes.touches(value) { :on_rope } else { :dancing }
+}
+
+// Every guest, from the lowest value to the highest. Ties go by name, so that nothing that's shown
+// depends on the order of the list.
+pub fn by_value(list: GuestList) -> List<Int> {
+  List
+    .filled_by(list.guests.size, guest => guest)
+    .sorted_by(guest => (list.guests[guest].value, list.guests[guest].name[..]))
+}
+
+// Those who are shown the door in this round.
+pub fn Night.leavers(self, round: Int) -> List<Int> {
+  by_value(@list).filter(guest => @exit_round(guest) == round)
+}

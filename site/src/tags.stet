@@ -1,0 +1,49 @@
+// Name tags, and which of them there's room to show.
+
+pub data Area { left: F64, top: F64, right: F64, bottom: F64 }
+
+pub fn Area.overlaps(self, other: Area) -> Bool {
+  @left < other.right and other.left < @right and @top < other.bottom and other.top < @bottom
+}
+
+// `x` is the middle of the text, and `y` is its baseline.
+pub data Tag { guest: Int, text: Text, x: F64, y: F64 }
+
+const letter_width = 7.0
+const longest_name = 14
+
+// A tag that's centered on `x`, unless that would run off a drawing of this width.
+pub fn Tag.new(guest: Int, text: Str, x: F64, y: F64, width: F64) -> Tag {
+  half = min(half_width(text), width / 2.0)
+  Tag { guest, text, x: x.clamp(half, width - half), y }
+}
+
+fn half_width(text: Str) -> F64 { F64(text.char_count()) * letter_width / 2.0 + 3.0 }
+
+pub fn Tag.area(self) -> Area {
+  half = half_width(@text)
+  Area { left: @x - half, top: @y - 11.0, right: @x + half, bottom: @y + 2.0 }
+}
+
+// Leaves out each tag that would cover an earlier one.
+pub fn thin_out(tags: [Tag]) -> List<Tag> {
+  var kept = List<Tag>(), taken = List<Area>()
+  for tag in tags {
+    area = tag.area()
+    if taken.any(other => other.overlaps(area)) { continue }
+    kept.push(tag)
+    taken.push(area)
+  }
+
+  kept
+}
+
+pub fn short_name(name: Str) -> Text {
+  if name.char_count() <= longest_name { return name }
+  var short = ""
+  for letter in name.chars {
+    if short.char_count() < longest_name - 1 { short.push_char(letter) }
+  }
+
+  "{short}…"
+}
