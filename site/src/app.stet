@@ -1,3 +1,5 @@
+import widgets/tooltips
+import ./booth { Booth }
 import ./club
 import ./floor { Floor }
 
@@ -8,7 +10,8 @@ view Page() {
       <p>"Anyone unusual is shown the door. That makes someone else unusual."</p>
     </header>
     <div class="hall" data-room={club.room.name}>
-      <div class="stage"><Floor/></div>
+      <div class="stage"><Floor/><Booth/></div>
     </div>
+    <tooltips.Tooltips/>
   </main>
 }

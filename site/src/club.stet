@@ -7,10 +7,8 @@ import ./scene
 
 pub var list = Sample.commutes.list()
 pub var room = Rule.mean
-pub var step = 0
 
 pub live watched = Night(@list, Policy { rule: @room, reach: rooms.usual_reach(@room) })
-pub live beat = @watched.beat(@step)
 pub live depths = scene.depths(night.by_value(@list))
 
 // A phone gets narrower drawings, so that their text isn't shrunk.

@@ -1,5 +1,6 @@
 // The dance floor, the ropes and the street outside.
 import ./axis { Axis }
+import ./clock
 import ./club
 import ./figures { Bouncer, Figure }
 import ./guest_list { GuestList }
@@ -13,9 +14,9 @@ const lean = slant * depth
 
 pub view Floor() {
   live width = club.drawing_width
-  live axis = scene.camera(club.watched, club.beat, @width)
-  live shown = Scene(club.watched, club.beat, @axis, club.depths, @width)
-  live rope_labels = readings.write_ropes(club.watched.ropes(club.beat.round), club.list.places)
+  live axis = scene.camera(club.watched, clock.beat, @width)
+  live shown = Scene(club.watched, clock.beat, @axis, club.depths, @width)
+  live rope_labels = readings.write_ropes(club.watched.ropes(clock.beat.round), club.list.places)
 
   <svg class="floor" viewBox="0 0 {@width} {scene.height}" role="img" aria-label="The dance floor">
     <Walls width={@width}/>
@@ -27,13 +28,13 @@ pub view Floor() {
     <Rope x={@axis.x(@shown.ropes.high)} label={@rope_labels.1} side={1.0}/>
     <g class="walker" style.translate="{@shown.bouncer.0}px {@shown.bouncer.1}px"><Bouncer/></g>
     for person in @shown.people { <Guest person={person} size={@shown.person_size}/> }
-    <g key={club.step}>
+    <g key={clock.step}>
       for tag in @shown.tags key tag.guest {
         <text
           class="tag"
           x={tag.x}
           y={tag.y}
-          data-standing={club.watched.standing(tag.guest, club.beat).name}
+          data-standing={club.watched.standing(tag.guest, clock.beat).name}
         >
           {tag.text}
         </text>
@@ -152,14 +153,15 @@ view Street(width: F64) {
 }
 
 view Guest(person: Person, size: F64) {
+  live guest = club.list.guests[person.guest]
+
   <g
     class="guest walker"
+    data-guest={person.guest}
     data-standing={person.standing.name}
+    data-tip="{@guest.name}, {club.list.amount(@guest.value)}"
     style.translate="{person.x}px {person.y}px"
   >
-    <title>
-      "{club.list.guests[person.guest].name}, {club.list.amount(club.list.guests[person.guest].value)}"
-    </title>
     if person.standing == :spotted {
       <g class="spotlight">
         <path d="M-3 {-person.y}H3L{24.0 * size} 0H{-24.0 * size}Z" fill="url(#beam)"/>

@@ -1,0 +1,56 @@
+import test_tabs { css, open_tab, wait }
+import ./helpers { guests_who_are, text_of }
+
+with test_tabs
+
+test "stepping through the night" {
+  tab = open_tab("/")
+  expect text_of(tab, ".narration") == "Milo is outside the ropes."
+  expect text_of(tab, ".head-count") == "25 inside + 0 outside = 25"
+  expect tab.is_disabled("Step back")
+
+  tab.click("Step forward")
+  expect guests_who_are(tab, "outside") == ["Milo, 120 min"]
+  expect text_of(tab, ".head-count") == "24 inside + 1 outside = 25"
+
+  tab.click("Step forward")
+  expect text_of(tab, ".story h2") == "Round 2"
+  expect text_of(tab, ".plaque") == "−6.09 | 59.09"
+  expect guests_who_are(tab, "spotted") == ["Dev, 60 min", "Rosa, 75 min"]
+  expect text_of(tab, ".narration")
+    == "The ropes move. Dev and Rosa were fine a moment ago, and now look unusual."
+
+  tab.click("Step forward")
+  expect text_of(tab, ".head-count") == "22 inside + 3 outside = 25"
+  tab.click("Step back")
+  expect guests_who_are(tab, "outside") == ["Milo, 120 min"]
+}
+
+test "the night plays until a round removes nobody" {
+  tab = open_tab("/")
+  tab.click("Start the night")
+  wait(17s)
+  expect text_of(tab, ".story h2") == "Round 5"
+  wait(2s)
+  expect text_of(tab, ".story h2") == "Round 6: closing time"
+  expect text_of(tab, ".narration")
+    == "Nobody is outside the ropes, so the bouncer goes home. 19 of 25 are perfectly average."
+  expect tab.is_disabled("Step forward")
+
+  tab.click("Replay")
+  expect text_of(tab, ".head-count") == "25 inside + 0 outside = 25"
+  expect tab.is_visible("Pause")
+}
+
+test "a pause or a step stops the playback" {
+  tab = open_tab("/")
+  tab.click("Start the night")
+  tab.click("Pause")
+  wait(10s)
+  expect text_of(tab, ".story h2") == "Round 1"
+
+  tab.click("Go on")
+  tab.click("Step forward")
+  wait(10s)
+  expect text_of(tab, ".head-count") == "22 inside + 3 outside = 25"
+}

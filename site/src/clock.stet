@@ -1,0 +1,47 @@
+// How far the night has got. All the rooms share this clock.
+import ./club
+
+const beat_length = 2s
+
+// Closing time is more than the last step: it stays the end when another room or another policy
+// makes the night longer.
+type Time = step(Int) | closing
+
+var time = Time.step(0)
+
+pub live step = if @time is :step(number) {
+  min(number, club.watched.last_step())
+} else {
+  club.watched.last_step()
+}
+
+pub live is_over = @step == club.watched.last_step()
+pub live beat = club.watched.beat(@step)
+
+pub live is_playing = play.running
+
+fn move_to(step: Int) {
+  @time = if step >= club.watched.last_step() { :closing } else { :step(max(step, 0)) }
+}
+
+// Moving by hand takes over from the playback.
+pub fn go_to(step: Int) {
+  play.stop()
+  move_to(step)
+}
+
+pub fn skip_to_closing() { go_to(club.watched.last_step()) }
+
+pub fn play_or_pause() {
+  if @is_playing { play.stop() } else { play() }
+}
+
+action play() {
+  restart if running
+
+  move_to(if @is_over { 0 } else { @step + 1 })
+  while not @is_over {
+    await sleep(beat_length)
+    move_to(@step + 1)
+  }
+}

@@ -1,0 +1,53 @@
+// What the page says about a night.
+import ./night { Beat, Night, by_value }
+
+const most_names = 4
+
+// Names a few guests, as in "Ann, Bo and Cy", and counts any more.
+pub fn names(night: Night, guests: [Int]) -> Text {
+  var parts = guests.map(guest => night.list.guests[guest].name)
+  if parts.size > most_names {
+    parts.truncate(most_names - 1)
+    parts.push("{guests.size - parts.size} others")
+  }
+
+  last = parts.pop() else return "Nobody"
+  if parts.is_empty() { last } else { "{parts.join(", ")} and {last}" }
+}
+
+// Picks the form of a verb that agrees with these guests.
+fn verb(guests: [Int], singular: Str, plural: Str) -> Text {
+  if guests.size == 1 { singular } else { plural }
+}
+
+pub fn heading(beat: Beat) -> Text {
+  if beat.phase == :closed {
+    "Round {beat.round + 1}: closing time"
+  } else {
+    "Round {beat.round + 1}"
+  }
+}
+
+pub fn narration(night: Night, beat: Beat) -> Text {
+  leavers = night.leavers(beat.round)
+  who = names(night, leavers)
+  match beat.phase {
+    :spotlight if beat.round == 0 =>
+      "{who} {verb(leavers, "is", "are")} outside the ropes.{on_the_ropes(night, beat)}"
+    :spotlight => "The ropes move. {who} {verb(leavers, "was", "were")} fine a moment ago, and now {verb(leavers, "looks", "look")} unusual.{on_the_ropes(night, beat)}"
+    :door => "{who} {verb(leavers, "is shown the door", "are shown the door together")}. The ropes will be set again for those who are left."
+    :closed => "Nobody is outside the ropes, so the bouncer goes home.{on_the_ropes(night, beat)} {verdict(night, beat)}"
+  }
+}
+
+fn on_the_ropes(night: Night, beat: Beat) -> Text {
+  guests = by_value(night.list).filter(guest => night.standing(guest, beat) == :on_rope)
+  if guests.is_empty() { return "" }
+  " {names(night, guests)} {verb(guests, "is", "are")} exactly on a rope, and may stay."
+}
+
+fn verdict(night: Night, beat: Beat) -> Text {
+  inside = night.roll_call(beat).inside
+  if inside.size == night.list.guests.size { return "Everyone is perfectly average." }
+  "{inside.size} of {night.list.guests.size} {verb(inside, "is", "are")} perfectly average."
+}
