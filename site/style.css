@@ -9,6 +9,9 @@
   --card: #1a1030;
   --popover: #1a1030;
   --muted: #241542;
+  --secondary: #2b1b4d;
+  --accent: #35255a;
+  --input: #75649f;
   --border: #35255a;
   --foreground: #f3ecff;
   --muted-foreground: #b6a8d6;
@@ -34,8 +37,14 @@ body { background: radial-gradient(70rem 22rem at 50% -4rem, #3a1257, transparen
 }
 .marquee p { margin: 0.3rem 0 0; color: var(--muted-foreground) }
 
-.hall { display: grid; grid-template-columns: minmax(0, 1fr) 19rem; gap: 1rem; align-items: start }
-.stage { overflow: hidden; border: 1px solid var(--border); border-radius: 14px; background: var(--card) }
+.hall { display: grid; grid-template: auto 1fr / minmax(0, 1fr) 19rem; gap: 0.5rem 1rem }
+.stage { grid-area: 1 / 1 / 3; margin: 0; padding: 0; overflow: hidden; border: 1px solid var(--border); border-radius: 14px; background: var(--card) }
+
+@media (width < 1000px) {
+  .club { padding-inline: 0.6rem }
+  .hall { grid-template: none / minmax(0, 1fr) }
+  .stage { grid-area: auto }
+}
 
 @media (prefers-reduced-motion: reduce) {
   *, *::before { animation: none !important; transition: none !important }

@@ -1,7 +1,9 @@
+import widgets/tabs
 import widgets/tooltips
 import ./booth { Booth }
 import ./club
 import ./floor { Floor }
+import ./lobby { DoorPolicy, Doors }
 
 view Page() {
   <main class="club">
@@ -10,7 +12,9 @@ view Page() {
       <p>"Anyone unusual is shown the door. That makes someone else unusual."</p>
     </header>
     <div class="hall" data-room={club.room.name}>
-      <div class="stage"><Floor/><Booth/></div>
+      <Doors/>
+      <tabs.Panel id="rooms" class="stage"><Floor/><Booth/></tabs.Panel>
+      <DoorPolicy/>
     </div>
     <tooltips.Tooltips/>
   </main>

@@ -34,7 +34,7 @@ test "the night plays until a round removes nobody" {
   wait(2s)
   expect text_of(tab, ".story h2") == "Round 6: closing time"
   expect text_of(tab, ".narration")
-    == "Nobody is outside the ropes, so the bouncer goes home. 19 of 25 are perfectly average."
+    == "Nobody is outside the ropes, so the bouncer is done. 19 of 25 are perfectly average."
   expect tab.is_disabled("Step forward")
 
   tab.click("Replay")

@@ -1,5 +1,6 @@
 // How far the night has got. All the rooms share this clock.
 import ./club
+import ./night { Beat, Night }
 
 const beat_length = 2s
 
@@ -18,7 +19,12 @@ pub live step = if @time is :step(number) {
 pub live is_over = @step == club.watched.last_step()
 pub live beat = club.watched.beat(@step)
 
-pub live is_playing = play.running
+pub live is_playing = play.running and not @is_over
+
+// When the room that's being watched has closed, its neighbors are shown as they end too.
+pub fn beat_in(night: Night) -> Beat {
+  night.beat(if @is_over { night.last_step() } else { @step })
+}
 
 fn move_to(step: Int) {
   @time = if step >= club.watched.last_step() { :closing } else { :step(max(step, 0)) }

@@ -1,18 +1,27 @@
 // What the page knows: the list, the room that's being watched and how far the night has got.
 import ./night { Night }
 import ./rooms
-import ./ropes { Policy, Rule }
+import ./ropes { Policy, Reach, Rule }
 import ./samples { Sample }
 import ./scene
 
 pub var list = Sample.commutes.list()
 pub var room = Rule.mean
 
-pub live watched = Night(@list, Policy { rule: @room, reach: rooms.usual_reach(@room) })
+// The reaches and the nights are in the order of Rule.all.
+pub var reaches: List<Reach> = Rule.all.map(rule => rooms.usual_reach(rule))
+
+pub live nights = Rule.all.map(rule => Night(@list, Policy { rule, reach: @reaches[Int(rule)] }))
+pub live watched = @nights[Int(@room)]
 pub live depths = scene.depths(night.by_value(@list))
+
+pub fn watch(rule: Rule) { @room = rule }
+
+pub fn set_reach(rule: Rule, reach: Reach) { @reaches[Int(rule)] = reach }
 
 // A phone gets narrower drawings, so that their text isn't shrunk.
 var window_width = Window.size().0
+pub live is_narrow = @window_width < 1000
 pub live drawing_width = if @window_width < 700 { 420.0 } else { 880.0 }
 
 task follow_window {

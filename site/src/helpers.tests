@@ -13,3 +13,5 @@ pub fn guests_who_are(tab: BrowserTab, standing: Str) -> List<Text> {
 
   found.sorted()
 }
+
+pub fn enter(tab: BrowserTab, room: Str) { tab.click(css(".door[data-room={room}]")) }

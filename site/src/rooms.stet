@@ -13,3 +13,28 @@ pub table usual_reach(rule: Rule) -> Reach {
   :median    => 30
   :quartiles => 15
 }
+
+pub fn reach_text(reach: Reach) -> Text {
+  if reach % 10 == 0 { "{reach / 10}" } else { "{reach / 10}.{reach % 10}" }
+}
+
+pub fn formula(policy: Policy) -> Text {
+  reach = reach_text(policy.reach)
+  match policy.rule {
+    :mean => "mean ± {reach} SD"
+    :median => "median ± {reach} MAD"
+    :quartiles => "quartiles ± {reach} IQR"
+  }
+}
+
+pub table spread_name(rule: Rule) -> Str {
+  :mean      => "SD"
+  :median    => "MAD"
+  :quartiles => "IQR"
+}
+
+pub table explanation(rule: Rule) -> Str {
+  :mean      => "SD is the sample standard deviation. One far guest drags the mean and stretches the SD, which gives others cover."
+  :median    => "MAD is the median distance from the median, with no scaling. It makes no difference how far out the farthest guest is."
+  :quartiles => "The quartiles are the medians of the lower and upper halves, and IQR is the gap between them. These are a box plot's fences."
+}

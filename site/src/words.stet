@@ -1,5 +1,7 @@
 // What the page says about a night.
 import ./night { Beat, Night, by_value }
+import ./readings
+import ./rooms
 
 const most_names = 4
 
@@ -36,7 +38,7 @@ pub fn narration(night: Night, beat: Beat) -> Text {
       "{who} {verb(leavers, "is", "are")} outside the ropes.{on_the_ropes(night, beat)}"
     :spotlight => "The ropes move. {who} {verb(leavers, "was", "were")} fine a moment ago, and now {verb(leavers, "looks", "look")} unusual.{on_the_ropes(night, beat)}"
     :door => "{who} {verb(leavers, "is shown the door", "are shown the door together")}. The ropes will be set again for those who are left."
-    :closed => "Nobody is outside the ropes, so the bouncer goes home.{on_the_ropes(night, beat)} {verdict(night, beat)}"
+    :closed => "Nobody is outside the ropes, so the bouncer is done.{on_the_ropes(night, beat)} {verdict(night, beat)}"
   }
 }
 
@@ -50,4 +52,24 @@ fn verdict(night: Night, beat: Beat) -> Text {
   inside = night.roll_call(beat).inside
   if inside.size == night.list.guests.size { return "Everyone is perfectly average." }
   "{inside.size} of {night.list.guests.size} {verb(inside, "is", "are")} perfectly average."
+}
+
+// The figures that a student would need to check a round's ropes by hand.
+pub fn working(night: Night, round: Int) -> List<(Text, Text)> {
+  ropes = night.ropes(round)
+  (reading, places) = (readings.of(ropes), night.list.places)
+  (low_anchor, high_anchor) =
+    (readings.write(reading.low_anchor, places), readings.write(reading.high_anchor, places))
+  (low, high) = readings.write_ropes(ropes, places)
+  anchors: (Text, Text) = match night.rule() {
+    :mean => ("Mean", low_anchor)
+    :median => ("Median", low_anchor)
+    :quartiles => ("Quartiles", "{low_anchor} and {high_anchor}")
+  }
+
+  [
+    anchors,
+    (rooms.spread_name(night.rule()), readings.write(reading.spread, places)),
+    ("Ropes", "{low} to {high}"),
+  ]
 }

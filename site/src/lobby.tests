@@ -1,0 +1,57 @@
+import test_tabs { css, open_tab, wait }
+import ./helpers { enter, guests_who_are, text_of }
+
+with test_tabs
+
+test "each room shows its own working" {
+  tab = open_tab("/")
+  expect text_of(tab, ".working dt") == "Mean | SD | Ropes"
+  expect text_of(tab, ".working dd") == "30.24 | 24.58 | −18.92 to 79.40"
+
+  enter(tab, "median")
+  expect text_of(tab, ".working dd") == "22 | 7 | 1 to 43"
+  expect text_of(tab, ".narration") == "Uma, Dev, Rosa and Milo are outside the ropes."
+
+  enter(tab, "quartiles")
+  expect text_of(tab, ".working dt") == "Quartiles | IQR | Ropes"
+  expect text_of(tab, ".working dd") == "16.5 and 34 | 17.5 | −9.75 to 60.25"
+}
+
+test "the rooms keep the same hours" {
+  tab = open_tab("/")
+  tab.click("Step forward")
+  expect text_of(tab, ".door-count") == "24 inside | 21 inside | 23 inside"
+  tab.click("Skip to closing time")
+  expect text_of(tab, ".door-count") == "19 inside | 20 inside | 21 inside"
+}
+
+test "a guest who is exactly on a rope stays" {
+  tab = open_tab("/")
+  enter(tab, "median")
+  tab.click("Skip to closing time")
+  expect text_of(tab, ".plaque") == "5 | 35"
+  expect guests_who_are(tab, "on_rope") == ["Gus, 5 min", "Omar, 35 min"]
+  expect tab.has_text(css(".narration"), "Gus and Omar are exactly on a rope, and may stay.")
+
+  // The Mean Room's night is longer, and it's over too.
+  enter(tab, "mean")
+  expect text_of(tab, ".story h2") == "Round 6: closing time"
+}
+
+test "a slider moves only its own room's ropes" {
+  tab = open_tab("/")
+  tab.type("Distance to the ropes", "37")
+  expect text_of(tab, ".door-rule") == "mean ± 3.7 SD | median ± 3 MAD | quartiles ± 1.5 IQR"
+  expect tab.has_text(css(".narration"), "Everyone is perfectly average.")
+  enter(tab, "median")
+  expect tab.value("Distance to the ropes") == "30"
+}
+
+test "moving to a room that has closed ends the playback" {
+  tab = open_tab("/")
+  tab.click("Start the night")
+  wait(13s)
+  enter(tab, "median")
+  expect text_of(tab, ".story h2") == "Round 3: closing time"
+  expect tab.is_visible("Replay")
+}
