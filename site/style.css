@@ -40,6 +40,11 @@ body { background: radial-gradient(70rem 22rem at 50% -4rem, #3a1257, transparen
 .hall { display: grid; grid-template: auto 1fr / minmax(0, 1fr) 19rem; gap: 0.5rem 1rem }
 .stage { grid-area: 1 / 1 / 3; margin: 0; padding: 0; overflow: hidden; border: 1px solid var(--border); border-radius: 14px; background: var(--card) }
 
+.results { display: grid; grid-template-columns: minmax(0, 1fr); gap: 0.75rem }
+.results h2 { margin: 1.5rem 0 0; font: italic 1.7rem var(--font-heading) }
+.teaser { display: grid; gap: 0.75rem; justify-items: center; padding: 2rem 1rem; border: 1px dashed var(--border); border-radius: 14px; text-align: center }
+.teaser p { margin: 0; color: var(--muted-foreground) }
+
 @media (width < 1000px) {
   .club { padding-inline: 0.6rem }
   .hall { grid-template: none / minmax(0, 1fr) }

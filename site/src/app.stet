@@ -1,9 +1,11 @@
 import widgets/tabs
 import widgets/tooltips
 import ./booth { Booth }
+import ./clock
 import ./club
 import ./floor { Floor }
 import ./lobby { DoorPolicy, Doors }
+import ./terraces { Terraces }
 
 view Page() {
   <main class="club">
@@ -16,6 +18,21 @@ view Page() {
       <tabs.Panel id="rooms" class="stage"><Floor/><Booth/></tabs.Panel>
       <DoorPolicy/>
     </div>
+    <Results/>
     <tooltips.Tooltips/>
   </main>
+}
+
+view Results() {
+  <section class="results" aria-label="Results">
+    <h2>"When each guest was shown the door"</h2>
+    if clock.shows_results {
+      <Terraces/>
+    } else {
+      <div class="teaser">
+        <p>"At closing time, all three evenings unfold here as terraces."</p>
+        <button on.click={clock.skip_to_closing()}>"Unfold the terraces"</button>
+      </div>
+    }
+  </section>
 }

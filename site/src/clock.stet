@@ -9,6 +9,7 @@ const beat_length = 2s
 type Time = step(Int) | closing
 
 var time = Time.step(0)
+var was_over = false
 
 pub live step = if @time is :step(number) {
   min(number, club.watched.last_step())
@@ -20,6 +21,15 @@ pub live is_over = @step == club.watched.last_step()
 pub live beat = club.watched.beat(@step)
 
 pub live is_playing = play.running and not @is_over
+
+// The results give the ending away, so they wait for it. Then they stay, even for a replay.
+pub live shows_results = @was_over or @is_over
+
+task remember_the_ending {
+  run while @is_over
+
+  @was_over = true
+}
 
 // When the room that's being watched has closed, its neighbors are shown as they end too.
 pub fn beat_in(night: Night) -> Beat {

@@ -88,9 +88,8 @@ fn name_tags(night: Night, people: [Person], person_size: F64, width: F64) -> Li
   bodies = people.map(person => body(person, person_size))
   var wanted = List<Tag>(), spare = List<Tag>()
   for person in people {
-    guest = night.list.guests[person.guest]
-    name = tags.short_name(guest.name)
-    full = "{name} {night.list.number(guest.value)}"
+    name = tags.short_name(night.list.guests[person.guest].name)
+    full = tags.name_and_value(night.list, person.guest)
     overhead = person.y - 40.0 * person_size - 5.0
     match person.standing {
       :spotted | :on_rope => wanted.push(Tag(person.guest, full, person.x, overhead, width))

@@ -1,4 +1,5 @@
 // Name tags, and which of them there's room to show.
+import ./guest_list { GuestList }
 
 pub data Area { left: F64, top: F64, right: F64, bottom: F64 }
 
@@ -36,6 +37,10 @@ pub fn thin_out(tags: [Tag]) -> List<Tag> {
   }
 
   kept
+}
+
+pub fn name_and_value(list: GuestList, guest: Int) -> Text {
+  "{short_name(list.guests[guest].name)} {list.number(list.guests[guest].value)}"
 }
 
 pub fn short_name(name: Str) -> Text {

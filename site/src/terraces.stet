@@ -1,0 +1,128 @@
+// The three finished evenings, one above another on the same number line.
+import ./club
+import ./figures { Figure }
+import ./lobby { ReachSlider }
+import ./night { Night }
+import ./numbers
+import ./readings
+import ./rooms
+import ./terrace_plan { Climber, Plan, Terrace, climber_size, slab_height }
+import ./terrace_scale { Scale }
+
+// The rounds' names go to the left of the hill.
+const gutter = 66.0
+
+pub view Terraces() {
+  live scale = Scale(club.nights, gutter, club.drawing_width - 6.0)
+
+  <p class="lead">
+    "Each slab spans one round's ropes. Guests stand beside the slab that had no room for them, and the survivors dance on the roof."
+    if not @scale.margins().is_empty() {
+      " The striped end of the number line is squeezed, to fit the farthest guests."
+    }
+  </p>
+  for night in club.nights key night.rule().name {
+    <article class="evening" data-room={night.rule().name}>
+      <Summary night={night}/>
+      <Hill night={night} scale={@scale}/>
+    </article>
+  }
+}
+
+view Summary(night: Night) {
+  live name = rooms.name(night.rule())
+  live survivors = night.evening.rounds[night.last_round()].crowd
+  live before = readings.write(readings.average(night.list.values()), night.list.places)
+  live after = readings.write(readings.average(@survivors), night.list.places)
+
+  <div class="summary">
+    <h3>{@name}</h3>
+    <p class="survivors"><b>{@survivors.size}</b>" of {night.list.guests.size} stayed"</p>
+    <p class="average">"Average {@before} before, {@after} after"</p>
+    <ReachSlider rule={night.rule()} label="Ropes in the {@name}"/>
+  </div>
+}
+
+view Hill(night: Night, scale: Scale) {
+  live plan = Plan(night, scale, club.drawing_width)
+
+  <svg
+    class="hill"
+    viewBox="0 0 {club.drawing_width} {@plan.ground + 26.0}"
+    role="img"
+    aria-label="The terraces of the {rooms.name(night.rule())}"
+  >
+    <Ground scale={scale} y={@plan.ground}/>
+    for terrace in @plan.terraces { <Level terrace={terrace}/> }
+    <g class="level roof" style.animation-delay="{delay(@plan.terraces.size)}ms">
+      <text class="round" y={@plan.roof - 8.0}>"Roof"</text>
+      <Climbers climbers={@plan.survivors} is_dancing={true}/>
+    </g>
+    <g class="level" style.animation-delay="{delay(@plan.terraces.size)}ms">
+      for tag in @plan.tags key tag.guest {
+        <text class="tag" x={tag.x} y={tag.y}>{tag.text}</text>
+      }
+    </g>
+  </svg>
+}
+
+// The levels unfold from the ground up, but a very long night doesn't keep anyone waiting.
+fn delay(level: Int) -> Int { min(level, 8) * 130 }
+
+view Ground(scale: Scale, y: F64) {
+  for i, (from, to) in scale.margins() key i {
+    for stripe in 0..12 {
+      <rect
+        class="squeezed"
+        x={from + (to - from) * (F64(stripe) / 12.0)}
+        width={(to - from) / 24.0}
+        height={y}
+      />
+    }
+  }
+  for tick in scale.axis.ticks(70.0) {
+    <path class="grid" d="M{scale.x(F64(tick))} 0V{y + 5.0}"/>
+    <text class="tick" x={scale.x(F64(tick))} y={y + 19.0}>
+      {numbers.write(tick, club.list.places)}
+    </text>
+  }
+}
+
+view Level(terrace: Terrace) {
+  live width = max(terrace.right - terrace.left, 2.0)
+  live top = terrace.y - slab_height
+  live count = terrace.climbers.size
+
+  <g class="level" data-round={terrace.round + 1} style.animation-delay="{delay(terrace.round)}ms">
+    <path class="grid" d="M0 {terrace.y}H{club.drawing_width}"/>
+    <text class="round" y={terrace.y - 22.0}>"Round {terrace.round + 1}"</text>
+    <text class="count" y={terrace.y - 7.0}>"{@count} out"</text>
+    <rect
+      class="slab"
+      x={terrace.left}
+      y={@top}
+      width={@width}
+      height={slab_height}
+      data-tip="Ropes: {terrace.ropes}"
+    />
+    <rect class="edge" x={terrace.left} y={@top} width={@width} height="2.5"/>
+    if F64(terrace.ropes.char_count()) * 7.0 < @width {
+      <text class="span" x={terrace.left + @width / 2.0} y={terrace.y - 14.0}>{terrace.ropes}</text>
+    }
+    <Climbers climbers={terrace.climbers} is_dancing={false}/>
+  </g>
+}
+
+view Climbers(climbers: [Climber], is_dancing: Bool) {
+  for climber in climbers {
+    guest = club.list.guests[climber.guest]
+    <g
+      class="climber"
+      data-guest={climber.guest}
+      data-tip="{guest.name}, {club.list.amount(guest.value)}"
+      transform="translate({climber.x} {climber.y}) scale({climber_size})"
+    >
+      <Figure look={climber.guest} is_dancing={is_dancing}/>
+    </g>
+  }
+}

@@ -1,0 +1,60 @@
+import test_tabs { BrowserTab, css, open_tab }
+import ./helpers { text_of }
+
+with test_tabs
+
+fn open_terraces() -> BrowserTab {
+  tab = open_tab("/")
+  tab.click("Unfold the terraces")
+  tab
+}
+
+fn number_at(tab: BrowserTab, selector: Str, attribute: Str) -> F64 {
+  text = tab.attribute(css(selector), attribute) else panic("the attribute is there")
+  first = (text.strip_prefix("translate(") else text[..]).cut(' ').0
+  first.to_float() else panic("it's a number")
+}
+
+test "the terraces unfold at closing time, and stay for a replay" {
+  tab = open_tab("/")
+  expect tab.count(css(".hill")) == 0
+  for _ in 0..10 { tab.click("Step forward") }
+  expect tab.count(css(".hill")) == 3
+  tab.click("Replay")
+  expect tab.count(css(".hill")) == 3
+}
+
+test "each evening's totals" {
+  tab = open_terraces()
+  expect text_of(tab, ".survivors") == "19 of 25 stayed | 20 of 25 stayed | 21 of 25 stayed"
+  expect tab.texts(css(".average")) == [
+    "Average 30.24 before, 21.26 after",
+    "Average 30.24 before, 20.45 after",
+    "Average 30.24 before, 21.48 after",
+  ]
+  expect text_of(tab, ".evening[data-room=mean] .count")
+    == "1 out | 2 out | 1 out | 1 out | 1 out | 0 out"
+  expect text_of(tab, ".evening[data-room=median] .span") == "1 to 43 | 5 to 35 | 5 to 35"
+  expect tab.count(css(".climber")) == 75
+  expect tab.count(css(".evening[data-room=quartiles] .roof .climber")) == 21
+}
+
+test "a guest stands on the last slab that had room, and beside the first that didn't" {
+  tab = open_terraces()
+  hill = ".evening[data-room=mean]"
+  rope = List.filled_by(2, i => {
+    slab = "{hill} [data-round='{i + 2}'] .slab"
+    number_at(tab, slab, "x") + number_at(tab, slab, "width")
+  })
+
+  // Uma's 50 is between round 3's rope at 43.83 and round 2's at 59.09.
+  uma = number_at(tab, "{hill} [data-round='3'] .climber[data-tip='Uma, 50 min']", "transform")
+  expect ((uma - rope[1]) / (rope[0] - rope[1]) - 0.404).abs() < 0.001
+}
+
+test "a slider rebuilds its terraces" {
+  tab = open_terraces()
+  tab.type("Ropes in the Median Lounge", "50")
+  expect text_of(tab, ".evening[data-room=median] .count") == "3 out | 1 out | 0 out"
+  expect text_of(tab, ".door-count") == "19 inside | 21 inside | 21 inside"
+}
