@@ -4,6 +4,7 @@ import ./booth { Booth }
 import ./clock
 import ./club
 import ./floor { Floor }
+import ./ledger { Ledger }
 import ./lobby { DoorPolicy, Doors }
 import ./terraces { Terraces }
 
@@ -28,6 +29,8 @@ view Results() {
     <h2>"When each guest was shown the door"</h2>
     if clock.shows_results {
       <Terraces/>
+      <h2>"Who survives which definition"</h2>
+      <Ledger/>
     } else {
       <div class="teaser">
         <p>"At closing time, all three evenings unfold here as terraces."</p>

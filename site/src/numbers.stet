@@ -69,3 +69,8 @@ pub fn write(digits: Int, places: Int) -> Text {
   whole = "{if digits < 0 { "−" } else { "" }}{(digits.abs() / one).with_commas()}"
   if places == 0 { whole } else { "{whole}.{(digits.abs() % one).zero_pad(places)}" }
 }
+
+// The same for a field or a spreadsheet, which want no commas and an ordinary minus sign.
+pub fn write_plain(digits: Int, places: Int) -> Text {
+  write(digits, places).replace(",", "").replace("−", "-")
+}

@@ -1,13 +1,7 @@
 import test_tabs { BrowserTab, css, open_tab }
-import ./helpers { text_of }
+import ./helpers { open_results, text_of }
 
 with test_tabs
-
-fn open_terraces() -> BrowserTab {
-  tab = open_tab("/")
-  tab.click("Unfold the terraces")
-  tab
-}
 
 fn number_at(tab: BrowserTab, selector: Str, attribute: Str) -> F64 {
   text = tab.attribute(css(selector), attribute) else panic("the attribute is there")
@@ -25,7 +19,7 @@ test "the terraces unfold at closing time, and stay for a replay" {
 }
 
 test "each evening's totals" {
-  tab = open_terraces()
+  tab = open_results()
   expect text_of(tab, ".survivors") == "19 of 25 stayed | 20 of 25 stayed | 21 of 25 stayed"
   expect tab.texts(css(".average")) == [
     "Average 30.24 before, 21.26 after",
@@ -40,7 +34,7 @@ test "each evening's totals" {
 }
 
 test "a guest stands on the last slab that had room, and beside the first that didn't" {
-  tab = open_terraces()
+  tab = open_results()
   hill = ".evening[data-room=mean]"
   rope = List.filled_by(2, i => {
     slab = "{hill} [data-round='{i + 2}'] .slab"
@@ -53,7 +47,7 @@ test "a guest stands on the last slab that had room, and beside the first that d
 }
 
 test "a slider rebuilds its terraces" {
-  tab = open_terraces()
+  tab = open_results()
   tab.type("Ropes in the Median Lounge", "50")
   expect text_of(tab, ".evening[data-room=median] .count") == "3 out | 1 out | 0 out"
   expect text_of(tab, ".door-count") == "19 inside | 21 inside | 21 inside"

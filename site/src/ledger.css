@@ -1,0 +1,19 @@
+.verdicts { display: grid; grid-template-columns: repeat(auto-fit, minmax(14rem, 1fr)); gap: 0.75rem }
+.verdict {
+  display: grid;
+  grid-template-columns: auto minmax(0, 1fr);
+  gap: 0 0.9rem;
+  align-content: center;
+  padding: 0.8rem 1.1rem;
+  border: 1px solid var(--border);
+  border-radius: 14px;
+  background: var(--card);
+}
+.verdict b { grid-row: span 2; align-self: center; font-size: 2.2rem; line-height: 1 }
+.verdict h3 { margin: 0; font: 700 1rem var(--font-sans) }
+.verdict p { margin: 0; color: var(--muted-foreground); overflow-wrap: anywhere }
+
+.ledger { border: 1px solid var(--border); border-radius: 14px }
+.fate { color: var(--muted-foreground); white-space: nowrap }
+.fate.stayed { padding: 0.1rem 0.6rem; border-radius: 1rem; background: color-mix(in srgb, var(--room) 18%, transparent); color: var(--room); font-weight: 700 }
+.download { justify-self: end }

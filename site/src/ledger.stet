@@ -1,0 +1,89 @@
+// Where the rooms agree and where they don't, with a table of every guest's fate.
+import browser
+import fields
+import icons { Icon }
+import extra/data_table
+import ./club
+import ./comparison
+import ./night { Night }
+import ./rooms
+import ./ropes { Rule, max_guests }
+import ./words
+
+// The table sorts by these numbers. Its cells are drawn from the nights.
+data Row { guest: Int, name: Text, value: Int, mean: Int, median: Int, quartiles: Int }
+Row is fields.Fields
+
+fn rows(nights: [Night]) -> List<Row> {
+  guests = nights[0].list.guests
+  List.filled_by(guests.size, guest => {
+    // No night has as many rounds as guests, so those who stayed sort last.
+    lasted = nights.map(night => night.exit_round(guest) else max_guests)
+    Row {
+      guest,
+      name: guests[guest].name,
+      value: guests[guest].value,
+      mean: lasted[0],
+      median: lasted[1],
+      quartiles: lasted[2],
+    }
+  })
+}
+
+pub view Ledger() {
+  live agreement = comparison.agreement(club.nights)
+  live columns = [
+    data_table.column("name", "Guest"),
+    data_table.column("value", "Value", numeric: true),
+  ] + Rule.all.map(rule => data_table.column(rule.name, rooms.name(rule)))
+  live table = data_table.table(
+    rows(club.nights),
+    row => "{row.guest}",
+    @columns,
+    default_sort: "mean,median,quartiles,value,name",
+    is_paged: false,
+  )
+
+  <div class="verdicts">
+    <Verdict title="Average in every room" guests={@agreement.everywhere}/>
+    <Verdict title="It depends who's asking" guests={@agreement.disputed}/>
+    <Verdict title="Unusual in every room" guests={@agreement.nowhere}/>
+  </div>
+  <data_table.Table
+    table={@table}
+    label="Every guest's fate"
+    class="ledger"
+    cards={false}
+    style.max-height="30rem"
+  >
+    view cell(row, field) { <Cell row={row} field={field}/> }
+  </data_table.Table>
+  <button
+    class="download"
+    on.click={Files.download(File([comparison.to_csv(club.nights)], "average-club.csv"))}
+  >
+    <Icon name={icons.download}/>
+    "Download as CSV"
+  </button>
+}
+
+view Verdict(title: Str, guests: [Int]) {
+  <div class="verdict">
+    <b>{guests.size}</b>
+    <h3>{title}</h3>
+    <p>{words.names(club.watched, guests)}</p>
+  </div>
+}
+
+view Cell(row: Row, field: Str) {
+  if Rule.from_name(field) is some(rule) {
+    night = club.nights[Int(rule)]
+    <span class="fate" class.stayed={night.exit_round(row.guest) is none} data-room={rule.name}>
+      {comparison.fate(night, row.guest)}
+    </span>
+  } else if field == "value" {
+    {club.list.amount(club.list.guests[row.guest].value)}
+  } else {
+    {row.name}
+  }
+}
