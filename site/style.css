@@ -28,6 +28,7 @@ body { background: radial-gradient(70rem 22rem at 50% -4rem, #3a1257, transparen
 
 .club { display: grid; grid-template-columns: minmax(0, 1fr); gap: 1rem; max-width: 78rem; margin: 0 auto; padding: 1.25rem 1.25rem 4rem }
 
+.marquee { display: flex; flex-wrap: wrap; gap: 0.75rem 2rem; align-items: end; justify-content: space-between }
 .marquee h1 {
   margin: 0;
   letter-spacing: 0;

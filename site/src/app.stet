@@ -5,14 +5,18 @@ import ./clock
 import ./club
 import ./floor { Floor }
 import ./ledger { Ledger }
+import ./list_bar { ListBar }
 import ./lobby { DoorPolicy, Doors }
 import ./terraces { Terraces }
 
 view Page() {
   <main class="club">
     <header class="marquee">
-      <h1>"The Perfectly Average Club"</h1>
-      <p>"Anyone unusual is shown the door. That makes someone else unusual."</p>
+      <hgroup>
+        <h1>"The Perfectly Average Club"</h1>
+        <p>"Anyone unusual is shown the door. That makes someone else unusual."</p>
+      </hgroup>
+      <ListBar/>
     </header>
     <div class="hall" data-room={club.room.name}>
       <Doors/>

@@ -26,9 +26,9 @@ pub live is_playing = play.running and not @is_over
 pub live shows_results = @was_over or @is_over
 
 task remember_the_ending {
-  run while @is_over
+  restart on @is_over, @was_over
 
-  @was_over = true
+  if @is_over { @was_over = true }
 }
 
 // When the room that's being watched has closed, its neighbors are shown as they end too.
@@ -44,6 +44,11 @@ fn move_to(step: Int) {
 pub fn go_to(step: Int) {
   play.stop()
   move_to(step)
+}
+
+pub fn start_over() {
+  play.stop()
+  (@time, @was_over) = (:step(0), false)
 }
 
 pub fn skip_to_closing() { go_to(club.watched.last_step()) }

@@ -1,4 +1,5 @@
 // What the page knows: the list, the room that's being watched and how far the night has got.
+import ./guest_list { GuestList }
 import ./night { Night }
 import ./rooms
 import ./ropes { Policy, Reach, Rule }
@@ -14,6 +15,8 @@ pub var reaches: List<Reach> = Rule.all.map(rule => rooms.usual_reach(rule))
 pub live nights = Rule.all.map(rule => Night(@list, Policy { rule, reach: @reaches[Int(rule)] }))
 pub live watched = @nights[Int(@room)]
 pub live depths = scene.depths(night.by_value(@list))
+
+pub fn admit(list: GuestList) { @list = list }
 
 pub fn watch(rule: Rule) { @room = rule }
 

@@ -30,7 +30,7 @@ pub fn to_csv(nights: [Night]) -> Text {
   var writer = csv.Writer.for_people(',')
   policies =
     nights.map(night => "{rooms.name(night.rule())} ({rooms.formula(night.evening.policy)})")
-  writer.write_row(["Guest", list.title] + policies)
+  writer.write_row(["Guest", list.heading()] + policies)
   for index, guest in list.guests {
     writer.write_row(
       [guest.name, numbers.write_plain(guest.value, list.places)]

@@ -7,6 +7,7 @@ text { font-size: 12.5px; text-anchor: middle }
 .wall-top { stop-color: #120823 }
 .wall-bottom { stop-color: color-mix(in srgb, var(--room) 30%, #1c0d36) }
 .boards { fill: #150c28 }
+.list-title { fill: var(--foreground); font-size: 14px; text-anchor: start }
 .sign {
   font: italic 24px var(--font-heading);
   text-anchor: end;

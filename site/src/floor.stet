@@ -59,7 +59,10 @@ view Walls(width: F64) {
   </defs>
   <rect width={width} height={floor_back} fill="url(#wall)"/>
   <rect width={width} height={floor_back} fill="url(#curtain)"/>
-  <text class="sign" x={width - 20.0} y="40">{rooms.name(club.room)}</text>
+  <text class="list-title" x="16" y="26">{club.list.heading()}</text>
+  <text class="sign" x={width - 16.0} y={if width < 500.0 { 60 } else { 34 }}>
+    {rooms.name(club.room)}
+  </text>
   <rect class="boards" y={floor_back} width={width} height={depth}/>
 }
 

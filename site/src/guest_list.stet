@@ -40,6 +40,10 @@ pub fn read(sheet: Sheet) -> GuestList {
   GuestList { title: or_else(sheet.title, "Our list"), unit: sheet.unit.trim(), places, guests }
 }
 
+pub fn try_read(sheet: Sheet) -> GuestList? {
+  read(sheet) catch _ { return none }
+}
+
 fn or_else(text: Str, fallback: Str) -> Text {
   if text.is_blank() { fallback } else { text.trim() }
 }
@@ -96,8 +100,15 @@ pub fn GuestList.values(self) -> List<Value> { @guests.map(guest => guest.value)
 
 pub fn GuestList.number(self, value: Value) -> Text { numbers.write(value, @places) }
 
-pub fn GuestList.amount(self, value: Value) -> Text { @with_unit(@number(value)) }
+pub fn GuestList.amount(self, value: Value) -> Text {
+  if @unit.is_empty() { @number(value) } else { "{@number(value)} {@unit}" }
+}
 
-pub fn GuestList.with_unit(self, number: Str) -> Text {
-  if @unit.is_empty() { number } else { "{number} {@unit}" }
+pub fn GuestList.heading(self) -> Text {
+  if @unit.is_empty() { @title } else { "{@title} ({@unit})" }
+}
+
+pub fn GuestList.sheet(self) -> Sheet {
+  lines = @guests.map(guest => "{guest.name}, {numbers.write_plain(guest.value, @places)}")
+  Sheet { title: @title, unit: @unit, lines: lines.join("\n") }
 }

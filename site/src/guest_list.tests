@@ -48,3 +48,8 @@ test "any text is either read whole or refused" (lines: Text) {
   guests = guests_in(lines) catch _ { return }
   expect guests.size == lines.lines().count(line => not unicode.trim(line).is_empty())
 }
+
+test "a list's own sheet reads back the same" {
+  list = read(Sheet { title: "Odd", lines: "Flat 2, -30\n2019\t1,200.5\nLee, Ann, 5\n7" })
+  expect read(list.sheet()) == list
+}

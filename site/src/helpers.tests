@@ -21,3 +21,11 @@ pub fn guests_who_are(tab: BrowserTab, standing: Str) -> List<Text> {
 }
 
 pub fn enter(tab: BrowserTab, room: Str) { tab.click(css(".door[data-room={room}]")) }
+
+pub fn open_list(lines: Str) -> BrowserTab {
+  tab = open_tab("/")
+  tab.click("Enter your own")
+  tab.type("Names and numbers", lines)
+  tab.click("Open the doors")
+  tab
+}

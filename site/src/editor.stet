@@ -1,0 +1,110 @@
+// The dialog in which a class types or pastes its own list.
+import storage
+import widgets/dialog
+import ./club
+import ./guest_list { BadLine, Fault, Refusal, Sheet }
+import ./lists
+import ./numbers
+import ./ropes { max_guests }
+
+const most_problems = 4
+
+// What's half typed outlasts a slip of the Escape key, and a reload too.
+live draft = storage.slot("draft-list", Sheet {})
+
+pub view Editor(on.close) {
+  live sheet = @draft.value
+  live checked = check(@sheet)
+
+  <dialog.Dialog class="editor" aria-label="Your guest list" on.close={on.close()}>
+    <form on.submit={if lists.save_and_open(@sheet) { on.close() }}>
+      <h2>"Your guest list"</h2>
+      <div class="about">
+        <label>
+          "What was measured"
+          <input
+            maxlength="40"
+            placeholder="Shoe sizes"
+            value={@sheet.title}
+            on.input={@draft.change(it => it.title = copy value)}
+          />
+        </label>
+        <label>
+          "Unit"
+          <input
+            maxlength="12"
+            placeholder="Optional"
+            value={@sheet.unit}
+            on.input={@draft.change(it => it.unit = copy value)}
+          />
+        </label>
+      </div>
+      <label>
+        "Names and numbers"
+        <textarea
+          autofocus
+          spellcheck="false"
+          placeholder="Ada 38\nBen 44.5\nCleo 37"
+          value={@sheet.lines}
+          on.input={@draft.change(it => it.lines = copy value)}
+        ></textarea>
+      </label>
+      <div
+        class="check"
+        class.refused={not @checked.is_ready and not @sheet.lines.is_blank()}
+        role="status"
+      >
+        for i, line in @checked.messages key i { <p>{line}</p> }
+      </div>
+      <footer>
+        if @sheet.lines.is_blank() {
+          <button type="button" class="ghost" on.click={@draft.set(club.list.sheet())}>
+            "Copy the list on the floor"
+          </button>
+        }
+        <button type="button" on.click={on.close()}>"Not now"</button>
+        <button class="primary" disabled={not @checked.is_ready}>"Open the doors"</button>
+      </footer>
+    </form>
+  </dialog.Dialog>
+}
+
+data Checked { is_ready: Bool, messages: List<Text> }
+
+// The range is read back, so that a slip such as a lost minus sign can be seen.
+fn check(sheet: Sheet) -> Checked {
+  list = guest_list.read(sheet) catch refusal {
+    return Checked { is_ready: false, messages: explain(refusal) }
+  }
+
+  values = list.values().sorted()
+  range = "from {list.number(values[0])} to {list.amount(values[values.size - 1])}"
+  Checked { is_ready: true, messages: ["{values.size.with_noun("guest", "guests")}, {range}."] }
+}
+
+fn explain(refusal: Refusal) -> List<Text> {
+  match refusal {
+    :empty => [
+      "Put one guest on each line, or paste two columns from a spreadsheet. The list is kept in this browser.",
+    ]
+    :too_many(count) => ["The club holds {max_guests}, and this list has {count}."]
+    :bad_lines(lines) if lines.size <= most_problems => lines.map(line => explain_line(line))
+    :bad_lines(lines) => lines[..most_problems - 1].map(line => explain_line(line))
+      + ["{lines.size - most_problems + 1} more lines have problems."]
+  }
+}
+
+fn explain_line(line: BadLine) -> Text {
+  "Line {line.number}, “{line.text}”, {complaint(line.fault)}"
+}
+
+fn complaint(fault: Fault) -> Text {
+  match fault {
+    :misread(:not_a_number) => "doesn't end in a plain number."
+    :misread(:unclear_comma) =>
+      "has an unclear comma. Use a point for decimals, and a space after a name."
+    :misread(:too_long) => "has more than 12 digits, or more than {numbers.max_places} decimals."
+    :several_numbers => "has more than one number."
+    :too_long_for_list => "needs more than 12 digits, with as many decimals as the others have."
+  }
+}

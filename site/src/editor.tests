@@ -1,0 +1,74 @@
+import test_tabs { css, open_tab, wait }
+import ./helpers { guests_who_are, open_list, text_of }
+
+with test_tabs
+
+test "a class enters its list, and finds it again after a reload" {
+  tab = open_tab("/")
+  tab.click("Enter your own")
+  expect tab.is_disabled("Open the doors")
+  tab.type("What was measured", "Long jump")
+  tab.type("Unit", "m")
+  tab.type("Names and numbers", "Ann 3.1\nBo 3.25\nCy 3\nDi 3.2\nEd 3.15\nFlo 6.5")
+  expect text_of(tab, ".check") == "6 guests, from 3.00 to 6.50 m."
+  tab.click("Open the doors")
+  expect guests_who_are(tab, "spotted") == ["Flo, 6.50 m"]
+
+  tab.reload()
+  expect text_of(tab, ".list-title") == "Long jump (m)"
+  tab.click("Heights")
+  expect guests_who_are(tab, "spotted") == ["Cleo, 17 cm"]
+  tab.click("Your list")
+  expect guests_who_are(tab, "spotted") == ["Flo, 6.50 m"]
+}
+
+test "lines that can't be read are named, and keep the doors shut" {
+  tab = open_tab("/")
+  tab.click("Enter your own")
+  tab.type("Names and numbers", "Ann 170\nBo tall\nCy 1,75")
+  expect tab.texts(css(".check p")) == [
+    "Line 2, “Bo tall”, doesn't end in a plain number.",
+    "Line 3, “Cy 1,75”, has an unclear comma. Use a point for decimals, and a space after a name.",
+  ]
+  expect tab.is_disabled("Open the doors")
+
+  tab.type("Names and numbers", "x\n".repeat(9))
+  expect tab.texts(css(".check p"))[3..] == ["6 more lines have problems."]
+}
+
+test "an unfinished edit is kept, and doesn't touch the saved list" {
+  tab = open_list("Ann 1\nBo 2\nCy 3")
+  tab.click("Edit your list")
+  tab.type("Names and numbers", "Ann 1\nBo")
+  tab.press("escape")
+  tab.reload()
+  expect text_of(tab, ".head-count") == "3 inside + 0 outside = 3"
+  tab.click("Edit your list")
+  expect tab.value("Names and numbers") == "Ann 1\nBo"
+}
+
+test "a sample can be copied to edit" {
+  tab = open_tab("/")
+  tab.click("Savings")
+  tab.click("Enter your own")
+  tab.click("Copy the list on the floor")
+  expect text_of(tab, ".check") == "22 guests, from −320 to 250,000 dollars."
+}
+
+test "a list that can't be saved still opens" {
+  tab = open_tab("/")
+  tab.set_storage_full(true)
+  tab.click("Enter your own")
+  tab.type("Names and numbers", "Ann 1\nBo 2")
+  tab.click("Open the doors")
+  expect text_of(tab, ".head-count") == "2 inside + 0 outside = 2"
+}
+
+test "a new list stops the playback, and starts from the first round" {
+  tab = open_tab("/")
+  tab.click("Start the night")
+  wait(5s)
+  tab.click("Savings")
+  wait(5s)
+  expect text_of(tab, ".narration") == "Pia is outside the ropes."
+}
