@@ -1,16 +1,19 @@
 import widgets/tabs
+import widgets/toasts
 import widgets/tooltips
 import ./booth { Booth }
 import ./clock
 import ./club
+import ./drag
 import ./floor { Floor }
 import ./ledger { Ledger }
 import ./list_bar { ListBar }
 import ./lobby { DoorPolicy, Doors }
 import ./terraces { Terraces }
+import ./what_if { WhatIf }
 
 view Page() {
-  <main class="club">
+  <main class="club" on.keydown.escape={drag.cancel()}>
     <header class="marquee">
       <hgroup>
         <h1>"The Perfectly Average Club"</h1>
@@ -22,9 +25,11 @@ view Page() {
       <Doors/>
       <tabs.Panel id="rooms" class="stage"><Floor/><Booth/></tabs.Panel>
       <DoorPolicy/>
+      <WhatIf/>
     </div>
     <Results/>
     <tooltips.Tooltips/>
+    <toasts.ToastList/>
   </main>
 }
 

@@ -53,6 +53,8 @@ pub fn start_over() {
 
 pub fn skip_to_closing() { go_to(club.watched.last_step()) }
 
+pub fn pause() { play.stop() }
+
 pub fn play_or_pause() {
   if @is_playing { play.stop() } else { play() }
 }

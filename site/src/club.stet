@@ -2,11 +2,14 @@
 import ./guest_list { GuestList }
 import ./night { Night }
 import ./rooms
-import ./ropes { Policy, Reach, Rule }
+import ./ropes { Policy, Reach, Rule, Value }
 import ./samples { Sample }
 import ./scene
 
+// `list` is what's on the floor. It's the list as it was entered, until someone tries a what-if.
+pub var entered = Sample.commutes.list()
 pub var list = Sample.commutes.list()
+pub var followed: Int? = none
 pub var room = Rule.mean
 
 // The reaches and the nights are in the order of Rule.all.
@@ -14,9 +17,19 @@ pub var reaches: List<Reach> = Rule.all.map(rule => rooms.usual_reach(rule))
 
 pub live nights = Rule.all.map(rule => Night(@list, Policy { rule, reach: @reaches[Int(rule)] }))
 pub live watched = @nights[Int(@room)]
-pub live depths = scene.depths(night.by_value(@list))
+pub live depths = scene.depths(night.by_value(@entered))
 
-pub fn admit(list: GuestList) { @list = list }
+pub live moved_count = List
+  .filled_by(@list.guests.size, guest => guest)
+  .count(guest => @list.guests[guest] != @entered.guests[guest])
+
+pub fn admit(list: GuestList) { (@entered, @list, @followed) = (list, list, none) }
+
+pub fn follow(guest: Int?) { @followed = guest }
+
+pub fn move(guest: Int, value: Value) { @list.guests[guest].value = value }
+
+pub fn put_back() { @list = @entered }
 
 pub fn watch(rule: Rule) { @room = rule }
 

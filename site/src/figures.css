@@ -7,6 +7,7 @@
 
 /* Whatever holds a figure can set --mood to overrule the outfit. */
 .figure { color: var(--mood, var(--outfit)); transition: color 0.5s }
+.halo { fill: #ffffff2e; stroke: #fff; stroke-width: 2 }
 .body, .head { fill: currentColor; stroke: #140b26; stroke-width: 1 }
 .limb { fill: none; stroke: currentColor; stroke-width: 3.4; stroke-linecap: round }
 .arm { transition: rotate 0.4s }

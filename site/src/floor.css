@@ -1,4 +1,4 @@
-.floor { display: block; width: 100%; background: #0b0a18; user-select: none }
+.floor { display: block; width: 100%; background: #0b0a18; user-select: none; touch-action: pan-y }
 text { font-size: 12.5px; text-anchor: middle }
 
 /* Everything that has a place on the number line glides together, so that it stays in step. */
@@ -41,8 +41,10 @@ text { font-size: 12.5px; text-anchor: middle }
 .doorway { fill: color-mix(in srgb, var(--room) 40%, #000); stroke: var(--room); stroke-width: 2 }
 .exit { fill: #7dffb0; font-size: 11px; font-weight: 700; letter-spacing: 0.12em }
 
+.guest { cursor: grab; pointer-events: none }
+.handle { fill: transparent; pointer-events: all }
 .guest[data-standing="spotted"] { --mood: var(--spotlight) }
-.guest[data-standing="outside"] { --mood: #8b8fae }
+.guest[data-standing="outside"] { --mood: #8b8fae; cursor: pointer }
 .spotlight { animation: appear 1.3s; pointer-events: none }
 .spotlight ellipse { fill: var(--spotlight); opacity: 0.4 }
 
@@ -60,3 +62,8 @@ text { font-size: 12.5px; text-anchor: middle }
 
 /* What belongs to a new beat waits for the gliding to end. */
 @keyframes appear { from, 60% { opacity: 0 } }
+
+/* A drag can't wait for it. */
+.dragging :is(.walker, .rope, .middle, .carpet) { transition-duration: 0.08s }
+.dragging :is(.tag, .spotlight) { animation-duration: 0s }
+.dragging .guest { cursor: grabbing }

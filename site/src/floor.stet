@@ -2,6 +2,7 @@
 import ./axis { Axis }
 import ./clock
 import ./club
+import ./drag
 import ./figures { Bouncer, Figure }
 import ./guest_list { GuestList }
 import ./numbers
@@ -14,11 +15,20 @@ const lean = slant * depth
 
 pub view Floor() {
   live width = club.drawing_width
-  live axis = scene.camera(club.watched, clock.beat, @width)
+  live axis = drag.held_axis else scene.camera(club.watched, clock.beat, @width)
   live shown = Scene(club.watched, clock.beat, @axis, club.depths, @width)
   live rope_labels = readings.write_ropes(club.watched.ropes(clock.beat.round), club.list.places)
 
-  <svg class="floor" viewBox="0 0 {@width} {scene.height}" role="img" aria-label="The dance floor">
+  <svg
+    class="floor"
+    viewBox="0 0 {@width} {scene.height}"
+    role="img"
+    aria-label="The dance floor"
+    class.dragging={drag.held_axis is not none}
+    on.pointermove={drag.pull(event)}
+    on.pointerup={drag.release(event)}
+    on.pointercancel={drag.cancel()}
+  >
     <Walls width={@width}/>
     <Carpet shown={@shown}/>
     <NumberLine axis={@axis} list={club.list}/>
@@ -27,7 +37,13 @@ pub view Floor() {
     <Rope x={@axis.x(@shown.ropes.low)} label={@rope_labels.0} side={-1.0}/>
     <Rope x={@axis.x(@shown.ropes.high)} label={@rope_labels.1} side={1.0}/>
     <g class="walker" style.translate="{@shown.bouncer.0}px {@shown.bouncer.1}px"><Bouncer/></g>
-    for person in @shown.people { <Guest person={person} size={@shown.person_size}/> }
+    for person in @shown.people {
+      <Guest
+        person={person}
+        size={@shown.person_size}
+        on.grab={drag.grab(person.guest, value, @axis)}
+      />
+    }
     <g key={clock.step}>
       for tag in @shown.tags key tag.guest {
         <text
@@ -155,12 +171,14 @@ view Street(width: F64) {
   <text class="exit" x="33" y="368">"EXIT"</text>
 }
 
-view Guest(person: Person, size: F64) {
+view Guest(person: Person, size: F64, on.grab: PointerEvent) {
   live guest = club.list.guests[person.guest]
 
   <g
     class="guest walker"
     data-guest={person.guest}
+    on.pointerdown={on.grab(event)}
+    on.pointermove={}
     data-standing={person.standing.name}
     data-tip="{@guest.name}, {club.list.amount(@guest.value)}"
     style.translate="{person.x}px {person.y}px"
@@ -172,7 +190,12 @@ view Guest(person: Person, size: F64) {
       </g>
     }
     <g transform="scale({size})">
-      <Figure look={person.guest} is_dancing={person.standing is :dancing | :on_rope}/>
+      <rect class="handle" x="-12" y="-42" width="24" height="44"/>
+      <Figure
+        look={person.guest}
+        is_followed={club.followed == person.guest}
+        is_dancing={person.standing is :dancing | :on_rope}
+      />
     </g>
   </g>
 }

@@ -25,6 +25,7 @@ text { font-size: 12px; text-anchor: middle; fill: var(--muted-foreground); poin
 .squeezed { fill: #ffffff09 }
 
 .level { --mood: var(--spotlight); animation: unfold 0.6s ease-out backwards }
+.climber { cursor: pointer }
 .roof { --mood: initial }
 .slab { fill: color-mix(in srgb, var(--room) 22%, var(--card)) }
 .level:nth-of-type(even) .slab { fill: color-mix(in srgb, var(--room) 30%, var(--card)) }

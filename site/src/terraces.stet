@@ -119,10 +119,15 @@ view Climbers(climbers: [Climber], is_dancing: Bool) {
     <g
       class="climber"
       data-guest={climber.guest}
+      on.click={club.follow(climber.guest)}
       data-tip="{guest.name}, {club.list.amount(guest.value)}"
       transform="translate({climber.x} {climber.y}) scale({climber_size})"
     >
-      <Figure look={climber.guest} is_dancing={is_dancing}/>
+      <Figure
+        look={climber.guest}
+        is_dancing={is_dancing}
+        is_followed={club.followed == climber.guest}
+      />
     </g>
   }
 }

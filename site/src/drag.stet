@@ -1,0 +1,60 @@
+// Dragging a guest along the floor, to see what would happen if their number were different.
+import ./axis { Axis }
+import ./clock
+import ./club
+import ./ropes { Value, max_value }
+
+// The axis holds still during a drag. Otherwise it would follow the guest, who'd run off with it.
+data Grip {
+  guest: Int,
+  pointer: Int,
+  start_x: F64,
+  start_value: Value,
+  axis: Axis,
+  is_moving: Bool = false,
+}
+
+// A press that wanders less than this many pixels is only a click.
+const slop = 4.0
+
+var grip: Grip? = none
+
+pub live held_axis: Axis? = if @grip is some(grip) and grip.is_moving { grip.axis } else { none }
+
+pub fn grab(guest: Int, event: PointerEvent, axis: Axis) {
+  if event.button != 0 or @grip is not none { return }
+  club.follow(guest)
+  if club.watched.standing(guest, clock.beat) == :outside { return }
+  clock.pause()
+  start_value = club.list.guests[guest].value
+  @grip = Grip { guest, pointer: event.id, start_x: event.client_x, start_value, axis }
+}
+
+// The event has to be the whole drawing's, since its width gives the scale.
+pub fn pull(event: PointerEvent) {
+  held = @grip else return
+  distance = event.client_x - held.start_x
+  if event.id != held.pointer or (distance.abs() < slop and not held.is_moving) { return }
+
+  shift = distance * club.drawing_width / event.width * held.axis.units_per_pixel()
+  in_view = (F64(held.start_value) + shift).clamp(held.axis.low, held.axis.high)
+  club.move(held.guest, in_view.round().to_int_clamped(-max_value, max_value))
+  @grip = Grip { ..held, is_moving: true }
+}
+
+pub fn release(event: PointerEvent) {
+  if @grip?.pointer == event.id { @grip = none }
+}
+
+pub fn cancel() {
+  held = @grip else return
+  club.move(held.guest, held.start_value)
+  @grip = none
+}
+
+// A second finger could choose another list, which the held guest isn't on.
+task drop_with_the_list {
+  restart on club.entered
+
+  @grip = none
+}
