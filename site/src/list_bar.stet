@@ -26,6 +26,14 @@ pub view ListBar() {
       <Icon name={icons.pencil}/>
       if lists.own_list is none { "Enter your own" } else { "Edit your list" }
     </button>
+    <button
+      class="icon ghost"
+      aria-label="Copy a link"
+      data-tip="Copy a link to this list"
+      on.click={lists.copy_link()}
+    >
+      <Icon name={icons.link}/>
+    </button>
   </div>
   if @is_editing { <Editor on.close={@is_editing = false}/> }
 }

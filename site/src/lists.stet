@@ -1,20 +1,62 @@
 // Which guest list is on the floor, and the one that's kept in this browser.
+import browser
+import router
 import storage
+import widgets/toasts
 import ./clock
 import ./club
 import ./guest_list { GuestList, Sheet }
+import ./invitation { Invitation }
+import ./ropes { Rule }
 import ./samples { Sample }
 
-pub type Source = sample(Sample) | own
+pub type Source = sample(Sample) | own | invited
 
 pub var source = Source.sample(:commutes)
 
 live saved = storage.slot("own-list", Sheet {})
 pub live own_list = guest_list.try_read(@saved.value)
 
-task return_to_own_list { open_own() }
+task return_to_own_list {
+  if router.fragment().is_empty() { open_own() }
+}
+
+task accept_invitation {
+  restart on router.fragment()
+
+  if router.fragment().is_empty() { return }
+  invited = invitation.unpack(router.fragment()) else {
+    toasts.show(
+      "That link's guest list can't be read. It may have been cut short.",
+      kind: :error,
+      duration: 0s,
+    )
+    return
+  }
+
+  for rule in Rule.all { club.set_reach(rule, invited.reaches[Int(rule)]) }
+  open(:invited, invited.list)
+}
+
+pub action copy_link() {
+  skip if running
+
+  code = Invitation { list: club.list, reaches: club.reaches }.pack()
+  if await Clipboard.write("{window.location.href.cut('#').0}#{code}") {
+    toasts.show("Copied a link to this list and these ropes.", kind: :success)
+  } else {
+    toasts.show("This browser wouldn't copy the link.", kind: :error)
+  }
+}
+
+// Otherwise a reload would bring back the invitation's list.
+fn forget_invitation() {
+  if router.fragment().is_empty() { return }
+  if Href.on_this_site(router.url.cut('#').0) is some(address) { router.replace(address) }
+}
 
 fn open(source: Source, list: GuestList) {
+  if source != :invited { forget_invitation() }
   @source = source
   club.admit(list)
   clock.start_over()
