@@ -96,6 +96,8 @@ fn holds_a_number(name: Str) -> Bool {
   name.has(' ') and name.split(' ').all(word => numbers.is_number(word))
 }
 
+pub fn GuestList.everyone(self) -> List<Int> { List.filled_by(@guests.size, guest => guest) }
+
 pub fn GuestList.values(self) -> List<Value> { @guests.map(guest => guest.value) }
 
 pub fn GuestList.number(self, value: Value) -> Text { numbers.write(value, @places) }

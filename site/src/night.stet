@@ -3,10 +3,15 @@ import ./evening { Evening, RollCall }
 import ./guest_list { GuestList }
 import ./ropes { Policy, Ropes, Rule }
 
-pub type Night { pub readonly list: GuestList, pub readonly evening: Evening }
+// The drawings ask for each guest's exit once for every round, so it's worked out ahead.
+pub type Night { pub readonly list: GuestList, pub readonly evening: Evening, exits: List<Int?> }
+  claim is_permutation(@evening.rounds[0].crowd, @list.values())
+  claim @exits.size == @list.guests.size
+  claim every i, guest in @list.guests { @exits[i] == @evening.exit_round(guest.value) }
 
 pub fn Night.new(list: GuestList, policy: Policy) -> Night {
-  Night { list, evening: Evening(list.values(), policy) }
+  evening = Evening(list.values(), policy)
+  Night { list, evening, exits: list.guests.map(guest => evening.exit_round(guest.value)) }
 }
 
 pub fn Night.rule(self) -> Rule { @evening.policy.rule }
@@ -35,7 +40,7 @@ pub fn Night.roll_call(self, beat: Beat) -> RollCall {
   @evening.roll_call(@list.values(), beat.rounds_done())
 }
 
-pub fn Night.exit_round(self, guest: Int) -> Int? { @evening.exit_round(@list.guests[guest].value) }
+pub fn Night.exit_round(self, guest: Int) -> Int? { @exits[guest] }
 
 pub type Standing = dancing | on_rope | spotted | outside
 
@@ -49,13 +54,13 @@ pub fn Night.standing(self, guest: Int, beat: Beat) -> Standing {
 
 // Every guest, from the lowest value to the highest. Ties go by name, so that nothing that's shown
 // depends on the order of the list.
-pub fn by_value(list: GuestList) -> List<Int> {
-  List
-    .filled_by(list.guests.size, guest => guest)
-    .sorted_by(guest => (list.guests[guest].value, list.guests[guest].name[..]))
+pub fn by_value(list: GuestList) -> List<Int> { in_order(list, list.everyone()) }
+
+fn in_order(list: GuestList, guests: [Int]) -> List<Int> {
+  guests.sorted_by(guest => (list.guests[guest].value, list.guests[guest].name[..]))
 }
 
 // Those who are shown the door in this round.
 pub fn Night.leavers(self, round: Int) -> List<Int> {
-  by_value(@list).filter(guest => @exit_round(guest) == round)
+  in_order(@list, @list.everyone().filter(guest => @exits[guest] == round))
 }
