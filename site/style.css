@@ -11,7 +11,9 @@
   --muted: #241542;
   --secondary: #2b1b4d;
   --accent: #35255a;
-  --input: #75649f;
+  --input: #8574b0;
+  --sidebar: #1a1030;
+  --primary-text: #ff9ccd;
   --border: #35255a;
   --foreground: #f3ecff;
   --muted-foreground: #b6a8d6;

@@ -1,4 +1,5 @@
 // A number line: which values are in view, and where each is drawn.
+import ./numbers
 
 pub data Axis { low: F64, high: F64, left: F64, right: F64 }
 
@@ -22,9 +23,10 @@ pub fn Axis.x(self, value: F64) -> F64 { @left + (value - @low) / @units_per_pix
 
 pub fn Axis.shows(self, value: F64) -> Bool { @low <= value <= @high }
 
-// Round values in view, at least `gap` pixels apart.
-pub fn Axis.ticks(self, gap: F64) -> List<Int> {
-  step = round_step(gap * @units_per_pixel())
+// Round values in view, far enough apart to be written with this many decimals.
+pub fn Axis.ticks(self, places: Int) -> List<Int> {
+  longest = numbers.write(whole(max(@low.abs(), @high.abs()).ceil()), places).char_count()
+  step = round_step(max(56.0, 8.0 * F64(longest) + 20.0) * @units_per_pixel())
   var ticks = List<Int>()
   var tick = whole((@low / F64(step)).ceil()) * step
   while F64(tick) <= @high {

@@ -1,4 +1,4 @@
-// What the page knows: the list, the room that's being watched and how far the night has got.
+// What the page knows: the list, each room's policy, and which room and guest are being watched.
 import ./guest_list { GuestList }
 import ./night { Night }
 import ./rooms
@@ -19,9 +19,8 @@ pub live nights = Rule.all.map(rule => Night(@list, Policy { rule, reach: @reach
 pub live watched = @nights[Int(@room)]
 pub live depths = scene.depths(night.by_value(@entered))
 
-pub live moved_count = List
-  .filled_by(@list.guests.size, guest => guest)
-  .count(guest => @list.guests[guest] != @entered.guests[guest])
+pub live moved_count =
+  @list.everyone().count(guest => @list.guests[guest] != @entered.guests[guest])
 
 pub fn admit(list: GuestList) { (@entered, @list, @followed) = (list, list, none) }
 
@@ -34,15 +33,3 @@ pub fn put_back() { @list = @entered }
 pub fn watch(rule: Rule) { @room = rule }
 
 pub fn set_reach(rule: Rule, reach: Reach) { @reaches[Int(rule)] = reach }
-
-// A phone gets narrower drawings, so that their text isn't shrunk.
-var window_width = Window.size().0
-pub live is_narrow = @window_width < 1000
-pub live drawing_width = if @window_width < 700 { 420.0 } else { 880.0 }
-
-task follow_window {
-  loop {
-    await Window.wait_for(["resize"])
-    @window_width = Window.size().0
-  }
-}

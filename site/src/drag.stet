@@ -3,6 +3,7 @@ import ./axis { Axis }
 import ./clock
 import ./club
 import ./ropes { Value, max_value }
+import ./screen
 
 // The axis holds still during a drag. Otherwise it would follow the guest, who'd run off with it.
 data Grip {
@@ -36,7 +37,7 @@ pub fn pull(event: PointerEvent) {
   distance = event.client_x - held.start_x
   if event.id != held.pointer or (distance.abs() < slop and not held.is_moving) { return }
 
-  shift = distance * club.drawing_width / event.width * held.axis.units_per_pixel()
+  shift = distance * screen.drawing_width / event.width * held.axis.units_per_pixel()
   in_view = (F64(held.start_value) + shift).clamp(held.axis.low, held.axis.high)
   club.move(held.guest, in_view.round().to_int_clamped(-max_value, max_value))
   @grip = Grip { ..held, is_moving: true }

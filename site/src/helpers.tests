@@ -25,7 +25,7 @@ pub fn enter(tab: BrowserTab, room: Str) { tab.click(css(".door[data-room={room}
 pub fn open_list(lines: Str) -> BrowserTab {
   tab = open_tab("/")
   tab.click("Enter your own")
-  tab.type("Names and numbers", lines)
+  tab.paste("Names and numbers", lines)
   tab.click("Open the doors")
   tab
 }

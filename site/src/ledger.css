@@ -13,7 +13,7 @@
 .verdict h3 { margin: 0; font: 700 1rem var(--font-sans) }
 .verdict p { margin: 0; color: var(--muted-foreground); overflow-wrap: anywhere }
 
-.ledger { border: 1px solid var(--border); border-radius: 14px }
+.ledger { margin: 0; padding: 0 0.6rem; border: 1px solid var(--border); border-radius: 14px }
 .fate { color: var(--muted-foreground); white-space: nowrap }
 .fate.stayed { padding: 0.1rem 0.6rem; border-radius: 1rem; background: color-mix(in srgb, var(--room) 18%, transparent); color: var(--room); font-weight: 700 }
 .download { justify-self: end }

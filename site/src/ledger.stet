@@ -16,7 +16,7 @@ Row is fields.Fields
 
 fn rows(nights: [Night]) -> List<Row> {
   guests = nights[0].list.guests
-  List.filled_by(guests.size, guest => {
+  unsorted = nights[0].list.everyone().map(guest => {
     // No night has as many rounds as guests, so those who stayed sort last.
     lasted = nights.map(night => night.exit_round(guest) else max_guests)
     Row {
@@ -28,6 +28,8 @@ fn rows(nights: [Night]) -> List<Row> {
       quartiles: lasted[2],
     }
   })
+
+  unsorted.sorted_by(row => (row.mean, row.median, row.quartiles, row.value, row.name[..]))
 }
 
 pub view Ledger() {
@@ -36,28 +38,17 @@ pub view Ledger() {
     data_table.column("name", "Guest"),
     data_table.column("value", "Value", numeric: true),
   ] + Rule.all.map(rule => data_table.column(rule.name, rooms.name(rule)))
-  live table = data_table.table(
-    rows(club.nights),
-    row => "{row.guest}",
-    @columns,
-    default_sort: "mean,median,quartiles,value,name",
-    is_paged: false,
-  )
+  live table = data_table.table(rows(club.nights), row => "{row.guest}", @columns)
 
   <div class="verdicts">
     <Verdict title="Average in every room" guests={@agreement.everywhere}/>
     <Verdict title="It depends who's asking" guests={@agreement.disputed}/>
     <Verdict title="Unusual in every room" guests={@agreement.nowhere}/>
   </div>
-  <data_table.Table
-    table={@table}
-    label="Every guest's fate"
-    class="ledger"
-    cards={false}
-    style.max-height="30rem"
-  >
+  <data_table.Table table={@table} label="Every guest's fate" class="ledger" cards={false}>
     view cell(row, field) { <Cell row={row} field={field}/> }
   </data_table.Table>
+  <data_table.Footer table={@table}/>
   <button
     class="download"
     on.click={Files.download(File([comparison.to_csv(club.nights)], "average-club.csv"))}

@@ -1,12 +1,13 @@
 // The doors to the three rooms, and the policy of the one that's being watched.
 import widgets/tabs
-import ./axis { Axis }
 import ./clock
 import ./club
 import ./night { Night }
 import ./readings
 import ./rooms
 import ./ropes { Reach, Rule }
+import ./screen
+import ./terrace_scale { Scale }
 import ./words
 
 pub view Doors() {
@@ -16,7 +17,7 @@ pub view Doors() {
     aria-label="Rooms"
     items={Rule.all}
     selected={club.room}
-    is_vertical={not club.is_narrow}
+    is_vertical={not screen.is_narrow}
     on.select={club.watch(value)}
   >
     view label(rule) { <Door night={club.nights[Int(rule)]}/> }
@@ -27,9 +28,9 @@ pub view Doors() {
 view Door(night: Night) {
   live beat = clock.beat_in(night)
   live reading = readings.of(night.ropes(@beat.round))
-  live axis = Axis.showing(night.list.values().map(value => F64(value)), 0.0, 260.0)
-  live left = @axis.x(@reading.low).clamp(-5.0, 265.0)
-  live right = @axis.x(@reading.high).clamp(-5.0, 265.0)
+  live scale = Scale(club.nights, 0.0, 260.0)
+  live left = @scale.x(@reading.low)
+  live right = @scale.x(@reading.high)
 
   <span class="door" data-room={night.rule().name}>
     <span class="door-name">{rooms.name(night.rule())}</span>
@@ -45,7 +46,7 @@ view Door(night: Night) {
       />
       for index, guest in night.list.guests key index {
         <circle
-          cx={@axis.x(F64(guest.value))}
+          cx={@scale.x(F64(guest.value))}
           cy={22.0 - 18.0 * club.depths[index]}
           r="2.4"
           data-standing={night.standing(index, @beat).name}

@@ -55,3 +55,14 @@ test "moving to a room that has closed ends the playback" {
   expect text_of(tab, ".story h2") == "Round 3: closing time"
   expect tab.is_visible("Replay")
 }
+
+test "when most guests are alike, the median's ropes close on them" {
+  tab = open_tab("/")
+  tab.click("Siblings")
+  enter(tab, "median")
+  expect text_of(tab, ".narration")
+    == "Cleo, Hana, Pia and 8 others are outside the ropes. The MAD is zero, so only those at exactly 1 may stay."
+  tab.click("Skip to closing time")
+  expect tab.texts(css(".evening[data-room=median] .tag")).sorted()
+    == ["3 guests · 0", "5 guests · 2", "Elif · 3", "Kofi · 4", "Omar · 7"]
+}

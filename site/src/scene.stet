@@ -1,26 +1,35 @@
 // Where everything stands on the dance floor at one beat of the night.
 import ./axis { Axis }
+import ./guest_list { GuestList }
 import ./night { Beat, Night, Standing }
-import ./readings { Reading }
-import ./tags { Area, Tag }
+import ./numbers
+import ./readings
+import ./tags { Area, Spot, Tag }
 
 pub const height = 456.0
 pub const floor_back = 130.0
 pub const floor_front = 320.0
+pub const floor_depth = floor_front - floor_back
 pub const pavement = 424.0
 
 // The floor is seen at an angle. A value's line runs to the right by this much for each pixel that
 // it goes back, and so do the ropes.
 pub const slant = 0.36
+pub const lean = slant * floor_depth
 
 const queue_start = 132.0
 const bouncer_post = 76.0
+const most_featured = 6
 
 pub data Person { key guest: Int, x: F64, y: F64, standing: Standing }
 
+pub data Rope { x: F64, label: Text, plaque_x: F64, plaque_width: F64 }
+pub data Tick { key value: Int, x: F64, label: Text? }
+
 pub data Scene {
-  axis: Axis,
-  ropes: Reading,
+  low: Rope,
+  high: Rope,
+  ticks: List<Tick>,
   // They're listed from the back of the floor to the front, which is the order to draw them in.
   people: List<Person>,
   person_size: F64,
@@ -30,13 +39,15 @@ pub data Scene {
 
 pub fn Scene.new(night: Night, beat: Beat, axis: Axis, depths: [F64], width: F64) -> Scene {
   people = place_people(night, beat, axis, depths, width)
-  person_size = (5.5 / F64(people.size).sqrt()).clamp(0.6, 1.1)
+  person_size = (0.19 * (width / F64(people.size)).sqrt()).clamp(0.6, 1.1)
+  (low, high) = place_ropes(night, beat, axis, width)
   Scene {
-    axis,
-    ropes: readings.of(night.ropes(beat.round)),
+    low,
+    high,
+    ticks: place_ticks(axis, night.list.places, [low, high], width),
     people,
     person_size,
-    tags: name_tags(night, people, person_size, width),
+    tags: name_tags(night.list, people, person_size, width),
     bouncer: place_bouncer(people, width),
   }
 }
@@ -47,8 +58,30 @@ pub fn camera(night: Night, beat: Beat, width: F64) -> Axis {
   round = beat.rounds_done()
   (before, after) = (readings.of(night.ropes(max(round - 1, 0))), readings.of(night.ropes(round)))
   crowd = night.evening.rounds[round].crowd.map(value => F64(value))
-  right = width - slant * (floor_front - floor_back)
+  right = width - lean
   Axis.showing(crowd + [before.low, before.high, after.low, after.high], 8.0, right)
+}
+
+// Each plaque hangs toward its own side where it can, so that two close ropes can both be read.
+fn place_ropes(night: Night, beat: Beat, axis: Axis, width: F64) -> (Rope, Rope) {
+  reading = readings.of(night.ropes(beat.round))
+  (low, high) = readings.write_ropes(night.ropes(beat.round), night.list.places)
+  (rope_at(axis.x(reading.low), low, -1.0, width), rope_at(axis.x(reading.high), high, 1.0, width))
+}
+
+fn rope_at(x: F64, label: Str, side: F64, width: F64) -> Rope {
+  half = tags.half_width(label) + 6.0
+  Rope { x, label, plaque_x: (x + side * half).clamp(half, width - half), plaque_width: 2.0 * half }
+}
+
+// A number is left off if a plaque or the edge would cut it.
+fn place_ticks(axis: Axis, places: Int, ropes: [Rope], width: F64) -> List<Tick> {
+  axis.ticks(places).map(value => {
+    (x, label) = (axis.x(F64(value)), numbers.write(value, places))
+    half = tags.half_width(label)
+    is_covered = ropes.any(rope => (rope.plaque_x - x).abs() < rope.plaque_width / 2.0 + half)
+    Tick { value, x, label: if is_covered or x < half or x > width - half { none } else { label } }
+  })
 }
 
 // How far back each guest dances, from 0 to 1. Steps of the golden ratio keep those with close
@@ -65,7 +98,7 @@ pub fn depths(by_value: [Int]) -> List<F64> {
 
 fn place_people(night: Night, beat: Beat, axis: Axis, depths: [F64], width: F64) -> List<Person> {
   queue = List.filled_by(night.last_round(), round => night.leavers(round)).flat_map(it => it)
-  spacing = min(74.0, (width - queue_start - 24.0) / F64(max(queue.size - 1, 1)))
+  spacing = min(88.0, (width - queue_start - 36.0) / F64(max(queue.size - 1, 1)))
 
   var people = List<Person>()
   for guest, depth in depths {
@@ -73,7 +106,7 @@ fn place_people(night: Night, beat: Beat, axis: Axis, depths: [F64], width: F64)
     if standing == :outside and queue.find(guest) is some(place) {
       people.push(Person { guest, x: queue_start + F64(place) * spacing, y: pavement, standing })
     } else {
-      back = 10.0 + depth * (floor_front - floor_back - 26.0)
+      back = 10.0 + depth * (floor_depth - 26.0)
       x = axis.x(F64(night.list.guests[guest].value)) + slant * back
       people.push(Person { guest, x, y: floor_front - back, standing })
     }
@@ -83,23 +116,28 @@ fn place_people(night: Night, beat: Beat, axis: Axis, depths: [F64], width: F64)
   people
 }
 
-// Whoever the round is about gets a name and a value. The rest get a name if it hides nobody.
-fn name_tags(night: Night, people: [Person], person_size: F64, width: F64) -> List<Tag> {
-  bodies = people.map(person => body(person, person_size))
-  var wanted = List<Tag>(), spare = List<Tag>()
-  for person in people {
-    name = tags.short_name(night.list.guests[person.guest].name)
-    full = tags.name_and_value(night.list, person.guest)
-    overhead = person.y - 40.0 * person_size - 5.0
-    match person.standing {
-      :spotted | :on_rope => wanted.push(Tag(person.guest, full, person.x, overhead, width))
-      :outside => wanted.push(Tag(person.guest, full, person.x, person.y + 20.0, width))
-      :dancing => spare.push(Tag(person.guest, name, person.x, overhead, width))
-    }
+// The few whom the round is about get a name and a value. The rest get a name if it hides nobody.
+fn name_tags(list: GuestList, people: [Person], person_size: F64, width: F64) -> List<Tag> {
+  outside = people.filter(person => person.standing == :outside).sorted_by(person => person.x)
+  queue = outside.map(person => Spot { guest: person.guest, x: person.x, y: person.y + 20.0 })
+  stars = people.filter(person => person.standing is :spotted | :on_rope)
+  featured = if stars.size <= most_featured {
+    tags.fullest(list, overhead(stars, person_size), width)
+  } else {
+    []
   }
 
+  bodies = people.map(person => body(person, person_size))
+  extras = people.filter(
+    person => person.standing != :outside and not featured.any(tag => tag.guest == person.guest)
+  )
+  var spare = tags.names(list, overhead(extras, person_size), width)
   spare.retain(tag => not bodies.any(other => other.overlaps(tag.area())))
-  tags.thin_out(wanted + spare)
+  tags.thin_out(featured + tags.fullest(list, queue, width) + spare)
+}
+
+fn overhead(people: [Person], size: F64) -> List<Spot> {
+  people.map(person => Spot { guest: person.guest, x: person.x, y: body(person, size).top - 5.0 })
 }
 
 fn body(person: Person, size: F64) -> Area {

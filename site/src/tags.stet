@@ -19,7 +19,7 @@ pub fn Tag.new(guest: Int, text: Str, x: F64, y: F64, width: F64) -> Tag {
   Tag { guest, text, x: x.clamp(half, width - half), y }
 }
 
-fn half_width(text: Str) -> F64 { F64(text.char_count()) * letter_width / 2.0 + 3.0 }
+pub fn half_width(text: Str) -> F64 { F64(text.char_count()) * letter_width / 2.0 + 3.0 }
 
 pub fn Tag.area(self) -> Area {
   half = half_width(@text)
@@ -39,11 +39,26 @@ pub fn thin_out(tags: [Tag]) -> List<Tag> {
   kept
 }
 
-pub fn name_and_value(list: GuestList, guest: Int) -> Text {
-  "{short_name(list.guests[guest].name)} {list.number(list.guests[guest].value)}"
+// Where a guest's tag would go.
+pub data Spot { guest: Int, x: F64, y: F64 }
+
+pub fn names(list: GuestList, spots: [Spot], width: F64) -> List<Tag> {
+  spots.map(
+    spot => Tag(spot.guest, short_name(list.guests[spot.guest].name), spot.x, spot.y, width)
+  )
 }
 
-pub fn short_name(name: Str) -> Text {
+// Names and values if there's room for them all, or else as many names as will fit.
+pub fn fullest(list: GuestList, spots: [Spot], width: F64) -> List<Tag> {
+  full = spots.map(spot => Tag(spot.guest, name_and_value(list, spot.guest), spot.x, spot.y, width))
+  if thin_out(full).size == full.size { full } else { thin_out(names(list, spots, width)) }
+}
+
+pub fn name_and_value(list: GuestList, guest: Int) -> Text {
+  "{short_name(list.guests[guest].name)} · {list.number(list.guests[guest].value)}"
+}
+
+fn short_name(name: Str) -> Text {
   if name.char_count() <= longest_name { return name }
   var short = ""
   for letter in name.chars {

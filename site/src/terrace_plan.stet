@@ -80,14 +80,22 @@ fn stand(night: Night, ascending: [Int], scale: Scale, y: F64, headroom: F64) ->
   climbers
 }
 
+// Those who share a value share a tag, over the top of their pile.
 fn name_tags(night: Night, terrace: Terrace, width: F64) -> List<Tag> {
-  terrace.climbers.map(
-    climber => Tag(
-      climber.guest,
-      tags.name_and_value(night.list, climber.guest),
-      climber.x,
-      climber.y - 27.0,
-      width,
-    )
-  )
+  var piles = Map<Int, List<Climber>>()
+  for climber in terrace.climbers {
+    piles.get_or_insert(night.list.guests[climber.guest].value, []).push(climber)
+  }
+
+  piles.values().map(pile => {
+    top = pile[0]
+    value = night.list.number(night.list.guests[top.guest].value)
+    text = if pile.size == 1 {
+      tags.name_and_value(night.list, top.guest)
+    } else {
+      "{pile.size} guests · {value}"
+    }
+
+    Tag(top.guest, text, top.x, top.y - 27.0, width)
+  })
 }

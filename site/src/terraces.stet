@@ -6,6 +6,7 @@ import ./night { Night }
 import ./numbers
 import ./readings
 import ./rooms
+import ./screen
 import ./terrace_plan { Climber, Plan, Terrace, climber_size, slab_height }
 import ./terrace_scale { Scale }
 
@@ -13,7 +14,7 @@ import ./terrace_scale { Scale }
 const gutter = 66.0
 
 pub view Terraces() {
-  live scale = Scale(club.nights, gutter, club.drawing_width - 6.0)
+  live scale = Scale(club.nights, gutter, screen.drawing_width - 6.0)
 
   <p class="lead">
     "Each slab spans one round's ropes. Guests stand beside the slab that had no room for them, and the survivors dance on the roof."
@@ -44,11 +45,11 @@ view Summary(night: Night) {
 }
 
 view Hill(night: Night, scale: Scale) {
-  live plan = Plan(night, scale, club.drawing_width)
+  live plan = Plan(night, scale, screen.drawing_width)
 
   <svg
     class="hill"
-    viewBox="0 0 {club.drawing_width} {@plan.ground + 26.0}"
+    viewBox="0 0 {screen.drawing_width} {@plan.ground + 26.0}"
     role="img"
     aria-label="The terraces of the {rooms.name(night.rule())}"
   >
@@ -80,7 +81,7 @@ view Ground(scale: Scale, y: F64) {
       />
     }
   }
-  for tick in scale.axis.ticks(70.0) {
+  for tick in scale.axis.ticks(club.list.places) {
     <path class="grid" d="M{scale.x(F64(tick))} 0V{y + 5.0}"/>
     <text class="tick" x={scale.x(F64(tick))} y={y + 19.0}>
       {numbers.write(tick, club.list.places)}
@@ -89,25 +90,26 @@ view Ground(scale: Scale, y: F64) {
 }
 
 view Level(terrace: Terrace) {
-  live width = max(terrace.right - terrace.left, 2.0)
+  live width = max(terrace.right - terrace.left, 5.0)
+  live left = (terrace.left + terrace.right - @width) / 2.0
   live top = terrace.y - slab_height
   live count = terrace.climbers.size
 
   <g class="level" data-round={terrace.round + 1} style.animation-delay="{delay(terrace.round)}ms">
-    <path class="grid" d="M0 {terrace.y}H{club.drawing_width}"/>
+    <path class="grid" d="M0 {terrace.y}H{screen.drawing_width}"/>
     <text class="round" y={terrace.y - 22.0}>"Round {terrace.round + 1}"</text>
     <text class="count" y={terrace.y - 7.0}>"{@count} out"</text>
     <rect
       class="slab"
-      x={terrace.left}
+      x={@left}
       y={@top}
       width={@width}
       height={slab_height}
       data-tip="Ropes: {terrace.ropes}"
     />
-    <rect class="edge" x={terrace.left} y={@top} width={@width} height="2.5"/>
+    <rect class="edge" x={@left} y={@top} width={@width} height="2.5"/>
     if F64(terrace.ropes.char_count()) * 7.0 < @width {
-      <text class="span" x={terrace.left + @width / 2.0} y={terrace.y - 14.0}>{terrace.ropes}</text>
+      <text class="span" x={@left + @width / 2.0} y={terrace.y - 14.0}>{terrace.ropes}</text>
     }
     <Climbers climbers={terrace.climbers} is_dancing={false}/>
   </g>
@@ -118,6 +120,7 @@ view Climbers(climbers: [Climber], is_dancing: Bool) {
     guest = club.list.guests[climber.guest]
     <g
       class="climber"
+      role="presentation"
       data-guest={climber.guest}
       on.click={club.follow(climber.guest)}
       data-tip="{guest.name}, {club.list.amount(guest.value)}"

@@ -7,8 +7,7 @@ import ./rooms
 
 pub view WhatIf() {
   live guests = club.entered.guests
-  live by_name =
-    List.filled_by(@guests.size, guest => guest).sorted_by(guest => @guests[guest].name[..])
+  live by_name = club.entered.everyone().sorted_by(guest => @guests[guest].name[..])
 
   <section class="what-if" aria-label="What if">
     <select aria-label="Follow a guest" value={club.followed} on.change={club.follow(value)}>

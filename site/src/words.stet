@@ -38,13 +38,18 @@ pub fn narration(night: Night, beat: Beat) -> Text {
       "{who} {verb(leavers, "is", "are")} outside the ropes.{on_the_ropes(night, beat)}"
     :spotlight => "The ropes move. {who} {verb(leavers, "was", "were")} fine a moment ago, and now {verb(leavers, "looks", "look")} unusual.{on_the_ropes(night, beat)}"
     :door => "{who} {verb(leavers, "is shown the door", "are shown the door together")}. The ropes will be set again for those who are left."
-    :closed => "Nobody is outside the ropes, so the bouncer is done.{on_the_ropes(night, beat)} {verdict(night, beat)}"
+    :closed => "Nobody is outside the ropes, so the bouncer is done. {verdict(night, beat)}{on_the_ropes(night, beat)}"
   }
 }
 
 fn on_the_ropes(night: Night, beat: Beat) -> Text {
   guests = by_value(night.list).filter(guest => night.standing(guest, beat) == :on_rope)
   if guests.is_empty() { return "" }
+  if readings.of(night.ropes(beat.round)).spread == 0.0 {
+    spot = night.list.amount(night.list.guests[guests[0]].value)
+    return " The {rooms.spread_name(night.rule())} is zero, so only those at exactly {spot} may stay."
+  }
+
   " {names(night, guests)} {verb(guests, "is", "are")} exactly on a rope, and may stay."
 }
 
