@@ -45,6 +45,17 @@ pub fn Night.exit_round(self, guest: Int) -> Int? { @exits[guest] }
 pub type Standing = dancing | on_rope | spotted | outside
 
 pub fn Night.standing(self, guest: Int, beat: Beat) -> Standing {
+  spec own = @list.guests[guest].value
+
+  // The street has just those whom the roll call counts as outside.
+  claim (result == :outside) == not @evening.is_inside_after(beat.rounds_done(), own)
+
+  // The spotlight is on just those who leave in this round.
+  claim if beat.phase == :spotlight { (result == :spotted) == (@exit_round(guest) == beat.round) }
+
+  // Nobody is shown the door from on a rope.
+  claim if @ropes(beat.round).touches(own) { @exit_round(guest) != beat.round }
+
   value = @list.guests[guest].value
   ropes = @ropes(beat.round)
   if not @evening.is_inside_after(beat.rounds_done(), value) { return :outside }
