@@ -5,6 +5,12 @@
 :root {
   --font-heading: "Iowan Old Style", Georgia, "Liberation Serif", serif;
   --radius: 10px;
+  --gold: #e9c46a;
+  --spotlight: #ffe27a;
+}
+
+/* It's always night here, so index.html puts this class on the whole page. */
+:root.dark {
   --background: #0e0719;
   --card: #1a1030;
   --popover: #1a1030;
@@ -12,14 +18,9 @@
   --secondary: #2b1b4d;
   --accent: #35255a;
   --input: #8574b0;
-  --sidebar: #1a1030;
-  --primary-text: #ff9ccd;
   --border: #35255a;
   --foreground: #f3ecff;
   --muted-foreground: #b6a8d6;
-  --gold: #e9c46a;
-  --spotlight: #ffe27a;
-  color-scheme: dark;
 }
 
 [data-room="mean"] { --room: #ff5fb0 }

@@ -17,3 +17,10 @@
 .fate { color: var(--muted-foreground); white-space: nowrap }
 .fate.stayed { padding: 0.1rem 0.6rem; border-radius: 1rem; background: color-mix(in srgb, var(--room) 18%, transparent); color: var(--room); font-weight: 700 }
 .download { justify-self: end }
+
+@media (width < 700px) {
+  .ledger { padding: 0 0.2rem; font-size: 0.78rem }
+  .ledger :global(:is(th, td)) { padding-inline: 0.2rem; font-size: inherit }
+  .ledger :global(:is(th, th *, td)), .fate { white-space: normal }
+  .fate.stayed { padding-inline: 0.35rem }
+}

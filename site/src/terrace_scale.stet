@@ -15,13 +15,16 @@ pub fn Scale.new(nights: [Night], left: F64, right: F64) -> Scale {
   (lowest, highest) = (values[0], values[values.size - 1])
   (low, high) = widest_last_ropes(nights)
   reach = if high > low { far * (high - low) } else { highest - lowest }
-  near = (values + nights.flat_map(night => rope_positions(night))).filter(
-    value => low - reach <= value <= high + reach
-  )
+  near = values.filter(value => low - reach <= value <= high + reach)
+
+  // An early rope can be a long way from anyone, and then its slab just runs off the edge.
+  near_ropes = nights
+    .flat_map(night => rope_positions(night))
+    .filter(rope => low - reach / 4.0 <= rope <= high + reach / 4.0)
 
   margin = (right - left) * margin_share
   axis = Axis.showing(
-    near,
+    near + near_ropes,
     if lowest < low - reach { left + margin } else { left },
     if highest > high + reach { right - margin } else { right },
   )
