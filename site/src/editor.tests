@@ -70,5 +70,6 @@ test "a new list stops the playback, and starts from the first round" {
   wait(5s)
   tab.click("Savings")
   wait(5s)
-  expect text_of(tab, ".narration") == "Pia is outside the ropes."
+  expect text_of(tab, ".narration")
+    == "The ropes go up 2 standard deviations from the mean. Pia is outside them."
 }

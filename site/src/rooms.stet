@@ -27,6 +27,15 @@ pub fn formula(policy: Policy) -> Text {
   }
 }
 
+pub fn distance(policy: Policy) -> Text {
+  (reach, plural) = (reach_text(policy.reach), if policy.reach == 10 { "" } else { "s" })
+  match policy.rule {
+    :mean => "{reach} standard deviation{plural} from the mean"
+    :median => "{reach} median deviation{plural} from the median"
+    :quartiles => "{reach} interquartile range{plural} beyond the quartiles"
+  }
+}
+
 pub table spread_name(rule: Rule) -> Str {
   :mean      => "SD"
   :median    => "MAD"

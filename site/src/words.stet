@@ -33,11 +33,14 @@ pub fn heading(beat: Beat) -> Text {
 pub fn narration(night: Night, beat: Beat) -> Text {
   leavers = night.leavers(beat.round)
   who = names(night, leavers)
+  are = verb(leavers, "is", "are")
   match beat.phase {
-    :spotlight if beat.round == 0 =>
-      "{who} {verb(leavers, "is", "are")} outside the ropes.{on_the_ropes(night, beat)}"
-    :spotlight => "The ropes move. {who} {verb(leavers, "was", "were")} fine a moment ago, and now {verb(leavers, "looks", "look")} unusual.{on_the_ropes(night, beat)}"
-    :door => "{who} {verb(leavers, "is shown the door", "are shown the door together")}. The ropes will be set again for those who are left."
+    :spotlight if beat.round == 0 => "The ropes go up {rooms.distance(night.evening.policy)}. {who} {are} outside them.{on_the_ropes(night, beat)}"
+    :spotlight => {
+      (were, look) = (verb(leavers, "was", "were"), verb(leavers, "looks", "look"))
+      "The ropes move. {who} {were} fine a moment ago, and now {look} unusual.{on_the_ropes(night, beat)}"
+    }
+    :door => "{who} {are} shown the door. The ropes will be set again for those who are left."
     :closed => "Nobody is outside the ropes, so the bouncer is done. {verdict(night, beat)}{on_the_ropes(night, beat)}"
   }
 }
