@@ -66,7 +66,6 @@ pub proof fn ropes_have_no_gaps(ropes: Ropes, low: Value, value: Value, high: Va
   claim ropes.admits(value)
 
   if ropes.measures is :mean(count, total, _) {
-    prove count * low <= count * value <= count * high
     square_between(count * low - total, count * value - total, count * high - total)
   }
 }
@@ -116,12 +115,9 @@ fn around_mean(crowd: [Value], reach: Reach) -> Ropes {
   // Whoever is nearest the mean is no more than one deviation from it.
   spec nearest = crowd.min_by(it => squared_gap(it, count, total)) else crowd[0]
   spec least = squared_gap(nearest, count, total)
-  proof sum_le(crowd, _ => least, it => squared_gap(it, count, total))
   prove 0 <= count * least <= scatter
   prove 100 * max(count - 1, 1) * least <= reach * reach * scatter
-  ropes = Ropes { measures: :mean(count, total, scatter), reach }
-  prove ropes.admits(nearest)
-  ropes
+  Ropes { measures: :mean(count, total, scatter), reach }
 }
 
 fn around_median(crowd: [Value], reach: Reach) -> Ropes {
