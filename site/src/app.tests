@@ -43,6 +43,7 @@ test "the whole evening fits a phone" {
   tab.type("Follow a guest", "Pia")
   tab.click("Unfold the terraces")
   expect not tab.overflows_horizontally(css("html"))
+  expect not tab.overflows_horizontally(css(".ledger"))
 }
 
 test "whatever is pressed, the head count matches the guests who are drawn" {

@@ -1,5 +1,5 @@
 import test_tabs { css }
-import ./helpers { open_results, text_of }
+import ./helpers { open_list, open_results, text_of }
 
 with test_tabs
 
@@ -30,4 +30,10 @@ test "the download has every guest, in the order of the list" {
     "Mean Room (mean ± 2 SD),Median Lounge (median ± 3 MAD),Quartile Cellar (quartiles ± 1.5 IQR)"
   )
   expect lines[4] == "Dev,60,Out in round 2,Out in round 1,Out in round 2"
+}
+
+test "a spreadsheet gets plain numbers, and no formula from a name" {
+  tab = open_list("+SUM(A1), -1,200.5")
+  tab.click("Download as CSV")
+  expect tab.downloads()[0].text().lines()[1] == `"'+SUM(A1)","-1200.5","Stayed","Stayed","Stayed"`
 }

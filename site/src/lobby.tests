@@ -67,3 +67,11 @@ test "when most guests are alike, the median's ropes close on them" {
   expect tab.texts(css(".evening[data-room=median] .tag")).sorted()
     == ["3 guests · 0", "5 guests · 2", "Elif · 3", "Kofi · 4", "Omar · 7"]
 }
+
+test "each door's window shows its own room's guests" {
+  tab = open_tab("/")
+  spotted = ["mean", "median", "quartiles"].map(
+    room => tab.count(css(".door[data-room={room}] [data-standing=spotted]"))
+  )
+  expect spotted == [1, 4, 2]
+}
