@@ -17,6 +17,7 @@ test "stepping through the night" {
   tab.click("Step forward")
   expect text_of(tab, ".story h2") == "Round 2"
   expect text_of(tab, ".plaque") == "−6.09 | 59.09"
+  expect text_of(tab, ".working dd") == "26.5 | 16.30 | −6.09 to 59.09"
   expect guests_who_are(tab, "spotted") == ["Dev, 60 min", "Rosa, 75 min"]
   expect text_of(tab, ".narration")
     == "The ropes move. Dev and Rosa were fine a moment ago, and now look unusual."

@@ -29,8 +29,8 @@ pub view Floor() {
       <MirrorBall/>
     </g>
     <Street width={@width}/>
-    <VelvetRope rope={@shown.low}/>
-    <VelvetRope rope={@shown.high}/>
+    <VelvetRope class="rope low" rope={@shown.low}/>
+    <VelvetRope class="rope high" rope={@shown.high}/>
     <g class="walker" style.translate="{@shown.bouncer.0}px {@shown.bouncer.1}px"><Bouncer/></g>
     for person in @shown.people {
       <Guest
@@ -81,17 +81,17 @@ view Carpet(left: F64, right: F64) {
 view NumberLine(ticks: [Tick]) {
   <rect class="step" y={floor_front} width="100%" height="28"/>
   for tick in ticks {
-    <g class="tick" style.translate="{tick.x}px {floor_front}px">
+    <g class="tick" data-value={tick.value} style.translate="{tick.x}px {floor_front}px">
       <path d="M0 6V0L{lean} {-floor_depth}"/>
       if tick.label is some(label) { <text y="20">{label}</text> }
     </g>
   }
 }
 
-view VelvetRope(rope: Rope) {
+view VelvetRope(rope: Rope, ...g) {
   live offset = rope.plaque_x - rope.x
 
-  <g class="rope" style.translate="{rope.x}px {floor_front}px">
+  <g ... style.translate="{rope.x}px {floor_front}px">
     <path class="chalk" d="M0 0L{lean} {-floor_depth}"/>
     <rect
       class="brass"

@@ -16,6 +16,8 @@ test "the terraces unfold at closing time, and stay for a replay" {
   expect tab.count(css(".hill")) == 3
   tab.click("Replay")
   expect tab.count(css(".hill")) == 3
+  tab.click("Heights")
+  expect tab.count(css(".hill")) == 0
 }
 
 test "each evening's totals" {

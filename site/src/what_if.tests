@@ -84,3 +84,10 @@ test "a number can be tried from the keyboard, and the saved list is left alone"
   tab.type("Follow a guest", "Ed")
   expect tab.value("What if") == "1.4"
 }
+
+test "taking hold of a guest pauses the night" {
+  tab = open_tab("/")
+  tab.click("Start the night")
+  tab.click(css(".guest[data-guest='8'] .handle"))
+  expect tab.is_visible("Go on")
+}

@@ -1,0 +1,29 @@
+import ./ropes { Policy, Reach, Rule }
+import ./samples { Sample }
+
+test "each slab lies on the last, with its leavers beside it" (
+  sample: Sample,
+  rule: Rule,
+  reach: Reach,
+) {
+  played = Night(sample.list(), Policy { rule, reach })
+  plan = Plan(played, Scale([played], 0.0, 800.0), 800.0)
+  var level = plan.ground
+  for terrace in plan.terraces {
+    expect terrace.y == level
+    for climber in terrace.climbers {
+      expect climber.x < terrace.left or climber.x > terrace.right
+      expect level - slab_height / 2.0 < climber.y <= level
+    }
+
+    for climber in plan.survivors {
+      expect terrace.left - 1e-6 <= climber.x <= terrace.right + 1e-6
+    }
+
+    level -= slab_height
+  }
+
+  expect plan.roof == level
+  climbers = plan.survivors + plan.terraces.flat_map(terrace => terrace.climbers)
+  expect climbers.map(climber => climber.guest).sorted() == played.list.everyone()
+}
