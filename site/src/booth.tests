@@ -6,7 +6,7 @@ with test_tabs
 test "stepping through the night" {
   tab = open_tab("/")
   expect text_of(tab, ".narration")
-    == "The ropes go up 2 standard deviations from the mean. Milo is outside them."
+    == "The ropes stand 2 standard deviations from the mean. Milo is outside them."
   expect text_of(tab, ".head-count") == "25 inside + 0 outside = 25"
   expect tab.is_disabled("Step back")
 

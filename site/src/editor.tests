@@ -71,5 +71,5 @@ test "a new list stops the playback, and starts from the first round" {
   tab.click("Savings")
   wait(5s)
   expect text_of(tab, ".narration")
-    == "The ropes go up 2 standard deviations from the mean. Pia is outside them."
+    == "The ropes stand 2 standard deviations from the mean. Pia is outside them."
 }

@@ -22,5 +22,7 @@
   .ledger { padding: 0 0.2rem; font-size: 0.78rem }
   .ledger :global(:is(th, td)) { padding-inline: 0.2rem; font-size: inherit }
   .ledger :global(:is(th, th *, td)), .fate { white-space: normal }
+  .ledger :global(th) { padding-block: 0.4rem }
+  .fate:not(.stayed) { display: inline-block; max-width: 3.4rem }
   .fate.stayed { padding-inline: 0.35rem }
 }

@@ -30,7 +30,10 @@ circle[data-standing="outside"] { fill: #54506f }
 
 .reach { gap: 0.2rem; font-weight: 400 }
 .reach b { color: var(--room) }
-.reach input { width: 100%; accent-color: var(--room) }
+
+/* The browser's own slider takes each room's color, where the look's keeps the palette's. */
+.reach input { all: revert; grid-column: 1 / -1; width: 100%; height: 1.5rem; margin: 0; accent-color: var(--room); cursor: pointer }
+.reach input::-webkit-slider-runnable-track, .reach input::-webkit-slider-thumb { all: revert }
 
 .working { display: grid; gap: 0.15rem; margin: 0 }
 .working div { display: flex; justify-content: space-between; gap: 1rem }

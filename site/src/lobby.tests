@@ -11,7 +11,7 @@ test "each room shows its own working" {
   enter(tab, "median")
   expect text_of(tab, ".working dd") == "22 | 7 | 1 to 43"
   expect text_of(tab, ".narration")
-    == "The ropes go up 3 median deviations from the median. Uma, Dev, Rosa and Milo are outside them."
+    == "The ropes stand 3 median deviations from the median. Uma, Dev, Rosa and Milo are outside them."
 
   enter(tab, "quartiles")
   expect text_of(tab, ".working dt") == "Quartiles | IQR | Ropes"
@@ -62,7 +62,7 @@ test "when most guests are alike, the median's ropes close on them" {
   tab.click("Siblings")
   enter(tab, "median")
   expect text_of(tab, ".narration")
-    == "The ropes go up 3 median deviations from the median. Cleo, Hana, Pia and 8 others are outside them. The MAD is zero, so only those at exactly 1 may stay."
+    == "The ropes stand 3 median deviations from the median. Cleo, Hana, Pia and 8 others are outside them. The MAD is zero, so only those at exactly 1 may stay."
   tab.click("Skip to closing time")
   expect tab.texts(css(".evening[data-room=median] .tag")).sorted()
     == ["3 guests · 0", "5 guests · 2", "Elif · 3", "Kofi · 4", "Omar · 7"]

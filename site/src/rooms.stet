@@ -45,5 +45,5 @@ pub table spread_name(rule: Rule) -> Str {
 pub table explanation(rule: Rule) -> Str {
   :mean      => "SD is the sample standard deviation. One far guest drags the mean and stretches the SD, which gives others cover."
   :median    => "MAD is the median distance from the median, with no scaling. It makes no difference how far out the farthest guest is."
-  :quartiles => "The quartiles are the medians of the lower and upper halves, and IQR is the gap between them. These are a box plot's fences."
+  :quartiles => "The quartiles are the medians of the lower and upper halves, and IQR is the gap between them. At 1.5 IQR, the ropes are a box plot's fences."
 }

@@ -35,7 +35,7 @@ pub fn narration(night: Night, beat: Beat) -> Text {
   who = names(night, leavers)
   are = verb(leavers, "is", "are")
   match beat.phase {
-    :spotlight if beat.round == 0 => "The ropes go up {rooms.distance(night.evening.policy)}. {who} {are} outside them.{on_the_ropes(night, beat)}"
+    :spotlight if beat.round == 0 => "The ropes stand {rooms.distance(night.evening.policy)}. {who} {are} outside them.{on_the_ropes(night, beat)}"
     :spotlight => {
       (were, look) = (verb(leavers, "was", "were"), verb(leavers, "looks", "look"))
       "The ropes move. {who} {were} fine a moment ago, and now {look} unusual.{on_the_ropes(night, beat)}"
