@@ -1,4 +1,5 @@
-import ./ropes { Reach, Rule }
+import random
+import ./ropes { Reach, Rule, max_value }
 
 fn exits(values: [Value], rule: Rule, reach: Reach) -> List<Int?> {
   evening = Evening(values, Policy { rule, reach })
@@ -82,6 +83,27 @@ fn model_exits(values: [Value], rule: Rule, reach: Reach) -> List<Int?> {
 test "every room agrees with the textbook" (first: i8, rest: List<i8>, rule: Rule, reach: Reach) {
   values: List<Value> = ([first] + rest[..min(rest.size, 40)]).map(number => Value(number))
   expect exits(values, rule, reach) == model_exits(values, rule, reach)
+}
+
+type HouseSize = Int where 1 <= it <= max_guests
+type Stretch = Int where 1 <= it <= max_value / 256
+
+// Stretching and sliding a list changes nobody's fate. So the model can judge the small numbers,
+// where floating point is safe, while the club gets twelve digits with the same ties.
+test "a full house of long numbers agrees with the textbook" (
+  seed: Int,
+  size: HouseSize,
+  stretch: Stretch,
+  rule: Rule,
+  reach: Reach,
+) {
+  var rng = random.new(seed)
+  for guests in [size, max_guests] {
+    small = List<Value>.filled_by(guests, _ => 255 / (1 + rng.below(40)) + rng.below(2) - 1)
+    expected = model_exits(small, rule, reach)
+    expect exits(small.map(value => max_value - stretch * value), rule, reach) == expected
+    expect exits(small.map(value => stretch * value - max_value), rule, reach) == expected
+  }
 }
 
 test "every small crowd agrees with the textbook, ties and all" {

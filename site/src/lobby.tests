@@ -1,5 +1,5 @@
 import test_tabs { css, open_tab, wait }
-import ./helpers { enter, guests_who_are, text_of }
+import ./helpers { enter, guests_who_are, open_list, text_of }
 
 with test_tabs
 
@@ -37,6 +37,19 @@ test "a guest who is exactly on a rope stays" {
   // The Mean Room's night is longer, and it's over too.
   enter(tab, "mean")
   expect text_of(tab, ".story h2") == "Round 6: closing time"
+}
+
+test "a browser sees a tie among twelve-digit numbers, and a miss by one" {
+  tab = open_list("Ann -999999999998\nBo 0\nCy 999999999998")
+  tab.type("Distance to the ropes", "10")
+  expect guests_who_are(tab, "on_rope") == ["Ann, −999,999,999,998", "Cy, 999,999,999,998"]
+
+  tab.type("Follow a guest", "Cy")
+  tab.type("What if", "999999999999")
+  tab.press("enter")
+  expect guests_who_are(tab, "spotted") == ["Cy, 999,999,999,999"]
+  expect guests_who_are(tab, "on_rope").is_empty()
+  expect text_of(tab, ".fates b") == "Out in round 1 | Stayed | Stayed"
 }
 
 test "a slider moves only its own room's ropes" {

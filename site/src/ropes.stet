@@ -2,6 +2,9 @@
 //
 // A value that's exactly on a rope stays, so the verdict can't be left to floating point. Every
 // rule here is multiplied out until it compares two whole numbers.
+import ./textbook
+
+part proofs/ropes
 
 // These two limits keep the squares in the rule of the mean inside an i128.
 pub const max_value = 999_999_999_999
@@ -60,6 +63,47 @@ pub fn Ropes.admits(self, value: Value) -> Bool { @overshoot(value) <= 0 }
 
 pub fn Ropes.touches(self, value: Value) -> Bool { @overshoot(value) == 0 }
 
+// The ropes stand exactly where the textbook puts them, for any value at all.
+pub proof fn ropes_follow_the_textbook(crowd: [Value], policy: Policy, value: Value) {
+  require 1 <= crowd.size <= max_guests, is_ascending(crowd)
+
+  spec (ropes, expected) = (Ropes.around(crowd, policy), textbook.side(value, crowd, policy))
+  claim ropes.admits(value) == (expected != :beyond)
+  claim ropes.touches(value) == (expected == :on_rope)
+
+  prove crowd.sorted() == crowd
+  match policy.rule {
+    :mean => mean_agrees(crowd, policy.reach, value)
+    :median => median_agrees(crowd, policy.reach, value)
+    :quartiles => quartiles_agree(crowd, policy.reach, value)
+  }
+}
+
+// Moving a slider outward never shuts out someone whom the same crowd's ropes admitted before.
+pub proof fn wider_is_never_stricter(crowd: [Value], narrow: Policy, wide: Policy, value: Value) {
+  require 1 <= crowd.size <= max_guests, is_ascending(crowd)
+  require narrow.rule == wide.rule, narrow.reach <= wide.reach
+  claim if Ropes.around(crowd, narrow).admits(value) { Ropes.around(crowd, wide).admits(value) }
+
+  spec (near, far) = (Ropes.around(crowd, narrow), Ropes.around(crowd, wide))
+  prove near.measures == far.measures and near.reach <= far.reach
+  match near.measures {
+    :mean(_, _, scatter) => {
+      prove near.reach * near.reach <= far.reach * far.reach
+      scaling_keeps_order(near.reach * near.reach, far.reach * far.reach, scatter)
+    }
+    :median(_, four_mads) => scaling_keeps_order(near.reach, far.reach, four_mads)
+    :quartiles(lower, upper) => scaling_keeps_order(near.reach, far.reach, upper - lower)
+  }
+}
+
+// The two rooms that go by the middle never throw out a guest who is in the middle.
+pub proof fn the_middle_stays(crowd: [Value], policy: Policy) {
+  require 1 <= crowd.size <= max_guests, is_ascending(crowd), policy.rule != :mean
+  claim Ropes.around(crowd, policy).admits(crowd[(crowd.size - 1) / 2])
+  claim Ropes.around(crowd, policy).admits(crowd[crowd.size / 2])
+}
+
 // Nobody is thrown out from between two guests who may stay.
 pub proof fn ropes_have_no_gaps(ropes: Ropes, low: Value, value: Value, high: Value) {
   require low <= value <= high, ropes.admits(low), ropes.admits(high)
@@ -78,6 +122,8 @@ proof fn square_between(low: Int, number: Int, high: Int) {
 // This is positive outside the ropes, zero on one and negative between them. Only its sign means
 // anything.
 fn Ropes.overshoot(self, value: Value) -> i128 {
+  claim never panics
+
   match @measures {
     // |value - mean| against reach × the sample standard deviation, with both sides squared. A lone
     // guest's deviation is taken to be zero.
@@ -100,6 +146,11 @@ fn squared_gap(value: Value, count: Count, total: Total) -> Square {
 fn around_mean(crowd: [Value], reach: Reach) -> Ropes {
   proved require 1 <= crowd.size <= max_guests
   claim any value in crowd { result.admits(value) }
+  claim result.reach == reach
+  claim result.measures is :mean(n, sum, squares)
+    and n == crowd.size
+    and sum == crowd.sum()
+    and squares == crowd.sum(it => squared_gap(it, n, sum))
 
   count: Count = crowd.size
   total: Total = crowd.sum()
