@@ -1,8 +1,8 @@
 // What the page knows: the list, each room's policy, and which room and guest are being watched.
 import ./guest_list { GuestList }
-import ./night { Night }
+import ./night
 import ./rooms
-import ./ropes { Policy, Reach, Rule, Value }
+import ./ropes { Reach, Rule, Value }
 import ./samples { Sample }
 import ./scene
 
@@ -15,7 +15,7 @@ pub var room = Rule.mean
 // The reaches and the nights are in the order of Rule.all.
 pub var reaches: List<Reach> = Rule.all.map(rule => rooms.usual_reach(rule))
 
-pub live nights = Rule.all.map(rule => Night(@list, Policy { rule, reach: @reaches[Int(rule)] }))
+pub live nights = night.in_every_room(@list, @reaches)
 pub live watched = @nights[Int(@room)]
 pub live depths = scene.depths(night.by_value(@entered))
 

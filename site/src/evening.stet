@@ -1,5 +1,5 @@
 // A whole evening in one room: round after round, until one removes nobody.
-import ./ropes { Policy, Ropes, Value, is_ascending, max_guests }
+import ./ropes { Policy, Ropes, Value, follow_the_textbook, is_ascending, max_guests }
 
 // The values on the floor as a round begins, in ascending order, and the ropes that they set.
 pub data Round { crowd: List<Value>, ropes: Ropes }
@@ -22,6 +22,7 @@ spec fn is_fair(round: Round, policy: Policy) -> Bool {
   1 <= round.crowd.size <= max_guests
     and is_ascending(round.crowd)
     and round.ropes == Ropes.around(round.crowd, policy)
+    and follow_the_textbook(round.ropes, round.crowd, policy)
 }
 
 pub fn Evening.new(values: [Value], policy: Policy) -> Evening {
@@ -118,6 +119,8 @@ pub data RollCall { inside: List<Int>, outside: List<Int> }
 pub fn Evening.roll_call(self, values: [Value], rounds_done: Int) -> RollCall {
   // Inside and outside add up to the original list, with nobody lost or counted twice.
   claim is_permutation(result.inside + result.outside, range_list(0, values.size))
+  claim result.inside
+    == range_list(0, values.size).filter(guest => @is_inside_after(rounds_done, values[guest]))
   claim every guest in result.inside { @is_inside_after(rounds_done, values[guest]) }
   claim every guest in result.outside { not @is_inside_after(rounds_done, values[guest]) }
 

@@ -96,7 +96,11 @@ fn holds_a_number(name: Str) -> Bool {
   name.has(' ') and name.split(' ').all(word => numbers.is_number(word))
 }
 
-pub fn GuestList.everyone(self) -> List<Int> { List.filled_by(@guests.size, guest => guest) }
+pub fn GuestList.everyone(self) -> List<Int> {
+  claim result == range_list(0, @guests.size)
+
+  List.filled_by(@guests.size, guest => guest)
+}
 
 pub fn GuestList.values(self) -> List<Value> { @guests.map(guest => guest.value) }
 

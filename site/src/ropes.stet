@@ -2,7 +2,7 @@
 //
 // A value that's exactly on a rope stays, so the verdict can't be left to floating point. Every
 // rule here is multiplied out until it compares two whole numbers.
-import ./textbook
+import ./textbook { Side }
 
 part proofs/ropes
 
@@ -44,40 +44,50 @@ pub spec fn is_ascending(values: [Value]) -> Bool {
   }
 }
 
+// Where `admits` and `touches` put a value.
+pub spec fn Ropes.side(self, value: Value) -> Side {
+  if not @admits(value) { :beyond } else if @touches(value) { :on_rope } else { :between }
+}
+
+// The ropes stand exactly where the textbook puts them, for any value at all.
+pub spec fn follow_the_textbook(ropes: Ropes, crowd: [Value], policy: Policy) -> Bool {
+  opaque
+
+  crowd.size >= 1
+    and every value: Value { ropes.side(value) == textbook.side(value, crowd, policy) }
+}
+
 pub fn Ropes.around(crowd: [Value], policy: Policy) -> Ropes {
   proved require 1 <= crowd.size <= max_guests, is_ascending(crowd)
+
+  claim follow_the_textbook(result, crowd, policy)
 
   // No round can empty the room.
   claim any value in crowd { result.admits(value) }
   claim never panics
   claim terminates
 
-  match policy.rule {
+  ropes = match policy.rule {
     :mean => around_mean(crowd, policy.reach)
     :median => around_median(crowd, policy.reach)
     :quartiles => around_quartiles(crowd, policy.reach)
   }
+
+  prove crowd.sorted() == crowd
+  prove every value: Value { ropes.side(value) == textbook.side(value, crowd, policy) } by {
+    match policy.rule {
+      :mean => mean_agrees(crowd, policy.reach, value)
+      :median => median_agrees(crowd, policy.reach, value)
+      :quartiles => quartiles_agree(crowd, policy.reach, value)
+    }
+  }
+
+  ropes
 }
 
 pub fn Ropes.admits(self, value: Value) -> Bool { @overshoot(value) <= 0 }
 
 pub fn Ropes.touches(self, value: Value) -> Bool { @overshoot(value) == 0 }
-
-// The ropes stand exactly where the textbook puts them, for any value at all.
-pub proof fn ropes_follow_the_textbook(crowd: [Value], policy: Policy, value: Value) {
-  require 1 <= crowd.size <= max_guests, is_ascending(crowd)
-
-  spec (ropes, expected) = (Ropes.around(crowd, policy), textbook.side(value, crowd, policy))
-  claim ropes.admits(value) == (expected != :beyond)
-  claim ropes.touches(value) == (expected == :on_rope)
-
-  prove crowd.sorted() == crowd
-  match policy.rule {
-    :mean => mean_agrees(crowd, policy.reach, value)
-    :median => median_agrees(crowd, policy.reach, value)
-    :quartiles => quartiles_agree(crowd, policy.reach, value)
-  }
-}
 
 // Moving a slider outward never shuts out someone whom the same crowd's ropes admitted before.
 pub proof fn wider_is_never_stricter(crowd: [Value], narrow: Policy, wide: Policy, value: Value) {
@@ -172,7 +182,7 @@ fn around_mean(crowd: [Value], reach: Reach) -> Ropes {
 }
 
 fn around_median(crowd: [Value], reach: Reach) -> Ropes {
-  proved require crowd.size >= 1
+  proved require 1 <= crowd.size <= max_guests
   claim any value in crowd { result.admits(value) }
 
   middle = twice_median(crowd.map(value => Int(value)))
@@ -183,7 +193,7 @@ fn around_median(crowd: [Value], reach: Reach) -> Ropes {
 // The quartiles are the medians of the lower and the upper half. The middle guest of an odd crowd
 // is in neither half, unless they're alone.
 fn around_quartiles(crowd: [Value], reach: Reach) -> Ropes {
-  proved require crowd.size >= 1, is_ascending(crowd)
+  proved require 1 <= crowd.size <= max_guests, is_ascending(crowd)
   claim result.admits(crowd[crowd.size / 2])
 
   values = crowd.map(value => Int(value))

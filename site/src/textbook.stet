@@ -1,11 +1,13 @@
 // Where a statistics book would put the ropes, in exact fractions. None of this runs. It's what
 // `ropes` is proved against, so it must never share a function with that file.
-import ./ropes { Policy, Value }
+import ./ropes { Policy, Value, max_value }
 
 pub type Side = between | on_rope | beyond
 
 // Where this value stands against the ropes that this crowd sets. The crowd may be in any order.
 pub spec fn side(value: Int, crowd: [Value], policy: Policy) -> Side {
+  opaque
+
   require crowd.size >= 1
 
   ascending = crowd.sorted().map(it => Int(it))
@@ -32,7 +34,7 @@ pub spec fn sample_variance(crowd: [Int]) -> Fraction {
 
 // median ± multiple × MAD
 pub spec fn side_by_median(value: Fraction, ascending: [Int], multiple: Fraction) -> Side {
-  require ascending.size >= 1
+  require ascending.size >= 1, every x in ascending { x.abs() <= max_value }
 
   middle = median(ascending)
 

@@ -1,11 +1,7 @@
 // Why each room's whole-number rule is the textbook's.
 part of ropes
 
-import ../textbook { Fraction, Side, whole }
-
-spec fn Ropes.side(self, value: Value) -> Side {
-  if not @admits(value) { :beyond } else if @touches(value) { :on_rope } else { :between }
-}
+import ../textbook { Fraction, whole }
 
 spec fn tenths(reach: Reach) -> Fraction { Fraction { top: reach, bottom: 10 } }
 
