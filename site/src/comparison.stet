@@ -16,6 +16,21 @@ pub fn fate(night: Night, guest: Int) -> Text {
 pub data Agreement { everywhere: List<Int>, disputed: List<Int>, nowhere: List<Int> }
 
 pub fn agreement(nights: [Night]) -> Agreement {
+  require nights.size >= 1
+
+  // The three groups add up to the list, with nobody lost or counted twice.
+  claim is_permutation(
+    result.everywhere + result.disputed + result.nowhere,
+    range_list(0, nights[0].list.guests.size),
+  )
+
+  claim every guest in result.everywhere { nights.all(night => night.exit_round(guest) is none) }
+  claim every guest in result.nowhere { nights.all(night => night.exit_round(guest) is not none) }
+  claim every guest in result.disputed {
+    nights.any(night => night.exit_round(guest) is none)
+      and nights.any(night => night.exit_round(guest) is not none)
+  }
+
   guests = by_value(nights[0].list)
   Agreement {
     everywhere: guests.filter(guest => rooms_survived(nights, guest) == nights.size),

@@ -5,6 +5,8 @@ import ./readings
 import ./tags { Tag }
 import ./terrace_scale { Scale }
 
+part proofs/terrace_plan
+
 pub data Climber { key guest: Int, x: F64, y: F64 }
 
 // `y` is the level that the climbers stand on. The slab beside them spans their round's ropes.
@@ -31,13 +33,40 @@ pub const climber_size = 0.58
 const roof_height = 72.0
 const climber_width = 11.0
 
+pub spec fn guests_of(climbers: [Climber]) -> [Int] { climbers.map(climber => climber.guest) }
+
 pub fn Plan.new(night: Night, scale: Scale, width: F64) -> Plan {
+  spec everyone = range_list(0, night.list.guests.size)
+
+  // Each round has its own terrace, with just those who left in it. The roof has those who stayed.
+  claim result.terraces.size == night.evening.rounds.size
+  claim every round, level in result.terraces {
+    level.round == round
+      and is_permutation(
+        guests_of(level.climbers),
+        everyone.filter(guest => night.exit_round(guest) == round),
+      )
+  }
+
+  claim is_permutation(
+    guests_of(result.survivors),
+    everyone.filter(guest => night.exit_round(guest) is none),
+  )
+
+  // So everyone is there, once.
+  claim is_permutation(
+    result.terraces.flat_map(level => guests_of(level.climbers)) + guests_of(result.survivors),
+    everyone,
+  )
+
   ground = roof_height + slab_height * F64(night.last_round() + 1)
   terraces = List.filled_by(night.last_round() + 1, round => terrace(night, round, scale, ground))
   stayers = by_value(night.list).filter(guest => night.exit_round(guest) is none)
+  survivors = stand(night, stayers, scale, roof_height, 44.0)
+  proof everyone_is_placed(night, terraces, survivors)
   Plan {
     terraces,
-    survivors: stand(night, stayers, scale, roof_height, 44.0),
+    survivors,
     roof: roof_height,
     ground,
     tags: tags.thin_out(terraces.flat_map(it => name_tags(night, it, width))),
@@ -45,6 +74,8 @@ pub fn Plan.new(night: Night, scale: Scale, width: F64) -> Plan {
 }
 
 fn terrace(night: Night, round: Int, scale: Scale, ground: F64) -> Terrace {
+  claim result.round == round and is_permutation(guests_of(result.climbers), night.leavers(round))
+
   y = ground - slab_height * F64(round)
   reading = readings.of(night.ropes(round))
   (low, high) = readings.write_ropes(night.ropes(round), night.list.places)
@@ -60,6 +91,8 @@ fn terrace(night: Night, round: Int, scale: Scale, ground: F64) -> Terrace {
 
 // Guests who would hide each other are piled up, as in a dot plot, within the headroom.
 fn stand(night: Night, ascending: [Int], scale: Scale, y: F64, headroom: F64) -> List<Climber> {
+  claim is_permutation(guests_of(result), ascending)
+
   xs = ascending.map(guest => scale.x(F64(night.list.guests[guest].value)))
   var last_in_row = List<F64>(), rows = List<Int>()
   for x in xs {

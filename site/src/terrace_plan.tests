@@ -1,3 +1,4 @@
+import ./guest_list { GuestList }
 import ./ropes { Policy, Reach, Rule }
 import ./samples { Sample }
 
@@ -7,7 +8,21 @@ test "each slab lies on the last, with its leavers beside it" (
   reach: Reach,
 ) {
   played = Night(sample.list(), Policy { rule, reach })
-  plan = Plan(played, Scale([played], 0.0, 800.0), 800.0)
+  expect_a_true_hill(played, Scale([played], 0.0, 800.0))
+}
+
+test "that holds for any list, on the number line that its three rooms share" (
+  list: GuestList,
+  mean: Reach,
+  median: Reach,
+  quartiles: Reach,
+) {
+  nights = night.in_every_room(list, [mean, median, quartiles])
+  for played in nights { expect_a_true_hill(played, Scale(nights, 0.0, 800.0)) }
+}
+
+fn expect_a_true_hill(played: Night, scale: Scale) {
+  plan = Plan(played, scale, 800.0)
   var level = plan.ground
   for terrace in plan.terraces {
     expect terrace.y == level
@@ -25,5 +40,6 @@ test "each slab lies on the last, with its leavers beside it" (
 
   expect plan.roof == level
   climbers = plan.survivors + plan.terraces.flat_map(terrace => terrace.climbers)
+  expect climbers.all(climber => 0.0 < climber.x < 800.0)
   expect climbers.map(climber => climber.guest).sorted() == played.list.everyone()
 }

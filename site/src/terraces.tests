@@ -54,3 +54,24 @@ test "a slider rebuilds its terraces" {
   expect text_of(tab, ".evening[data-room=median] .count") == "3 out | 1 out | 0 out"
   expect text_of(tab, ".door-count") == "19 inside | 21 inside | 21 inside"
 }
+
+test "after a what-if, each guest is drawn once in each room, at the round in the download" {
+  tab = open_results()
+  tab.type("Follow a guest", "Ada")
+  tab.type("What if", "-90")
+  tab.press("enter")
+  tab.click("Download as CSV")
+  rows = tab.downloads()[0].text().replace("\"", "").lines()[1..].map(line => Text(line))
+  expect rows.size == 25 and rows[0] == "Ada,-90,Out in round 1,Out in round 1,Out in round 1"
+  expect tab.count(css(".climber")) == 75
+
+  for guest, row in rows {
+    cells = row.split(',').list()
+    for column, room in ["mean", "median", "quartiles"] {
+      round = cells[2 + column].strip_prefix("Out in round ")
+      level = if round is some(number) { "[data-round='{number}']" } else { ".roof" }
+      climber = css(".evening[data-room={room}] {level} .climber[data-guest='{guest}']")
+      expect tab.attribute(climber, "data-tip") == "{cells[0]}, {cells[1].replace("-", "−")} min"
+    }
+  }
+}
