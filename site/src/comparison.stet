@@ -1,8 +1,10 @@
 // Each guest's fate in all three rooms.
 import csv
+import fields
 import ./night { Night, by_value }
 import ./numbers
 import ./rooms
+import ./ropes { Rule, max_guests }
 
 // `nights` is one night for each room, all with the same list.
 pub fn rooms_survived(nights: [Night], guest: Int) -> Int {
@@ -37,6 +39,38 @@ pub fn agreement(nights: [Night]) -> Agreement {
     disputed: guests.filter(guest => 0 < rooms_survived(nights, guest) < nights.size),
     nowhere: guests.filter(guest => rooms_survived(nights, guest) == 0),
   }
+}
+
+// The table sorts by these numbers. Its cells are drawn from the nights.
+pub data Row { guest: Int, name: Text, value: Int, mean: Int, median: Int, quartiles: Int }
+pub Row is fields.Fields
+
+pub fn rows(nights: [Night]) -> List<Row> {
+  require nights.size == Rule.all.size
+
+  spec own = nights[0].list.guests
+
+  // Each guest has one row, with their own name and number.
+  claim is_permutation(result.map(row => row.guest), range_list(0, own.size))
+  claim every row in result {
+    row.name == own[row.guest].name and row.value == own[row.guest].value
+  }
+
+  guests = nights[0].list.guests
+  unsorted = nights[0].list.everyone().map(guest => {
+    // No night has as many rounds as guests, so those who stayed sort last.
+    lasted = nights.map(night => night.exit_round(guest) else max_guests)
+    Row {
+      guest,
+      name: guests[guest].name,
+      value: guests[guest].value,
+      mean: lasted[0],
+      median: lasted[1],
+      quartiles: lasted[2],
+    }
+  })
+
+  unsorted.sorted_by(row => (row.mean, row.median, row.quartiles, row.value, row.name[..]))
 }
 
 // The guests are in the order that they were entered, to sit beside the sheet that they came from.

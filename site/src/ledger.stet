@@ -1,36 +1,12 @@
 // Where the rooms agree and where they don't, with a table of every guest's fate.
 import browser
-import fields
 import icons { Icon }
 import extra/data_table
 import ./club
-import ./comparison
-import ./night { Night }
+import ./comparison { Row }
 import ./rooms
-import ./ropes { Rule, max_guests }
+import ./ropes { Rule }
 import ./words
-
-// The table sorts by these numbers. Its cells are drawn from the nights.
-data Row { guest: Int, name: Text, value: Int, mean: Int, median: Int, quartiles: Int }
-Row is fields.Fields
-
-fn rows(nights: [Night]) -> List<Row> {
-  guests = nights[0].list.guests
-  unsorted = nights[0].list.everyone().map(guest => {
-    // No night has as many rounds as guests, so those who stayed sort last.
-    lasted = nights.map(night => night.exit_round(guest) else max_guests)
-    Row {
-      guest,
-      name: guests[guest].name,
-      value: guests[guest].value,
-      mean: lasted[0],
-      median: lasted[1],
-      quartiles: lasted[2],
-    }
-  })
-
-  unsorted.sorted_by(row => (row.mean, row.median, row.quartiles, row.value, row.name[..]))
-}
 
 pub view Ledger() {
   live agreement = comparison.agreement(club.nights)
@@ -38,7 +14,7 @@ pub view Ledger() {
     data_table.column("name", "Guest"),
     data_table.column("value", "Value", numeric: true),
   ] + Rule.all.map(rule => data_table.column(rule.name, rooms.name(rule)))
-  live table = data_table.table(rows(club.nights), row => "{row.guest}", @columns)
+  live table = data_table.table(comparison.rows(club.nights), row => "{row.guest}", @columns)
 
   <div class="verdicts">
     <Verdict title="Average in every room" guests={@agreement.everywhere}/>

@@ -1,3 +1,5 @@
+import ./evening { Evening }
+import ./guest_list { GuestList }
 import ./ropes { Policy, Reach, Rule }
 
 fn ropes_of(crowd: [Value], rule: Rule, reach: Reach) -> Ropes {
@@ -45,4 +47,26 @@ test "the printed ropes give the true verdict" (
   (low_text, high_text) = write_ropes(ropes, 0)
   (low, high) = (in_hundredths(low_text), in_hundredths(high_text))
   for value in -300..=300 { expect ropes.admits(value) == (low <= 100 * value <= high) }
+}
+
+// A rope can stand farther out than any guest could, where `numbers.read` would refuse it.
+fn long_hundredths(text: Str) -> Int {
+  (whole, fraction) = text.replace(",", "").replace("−", "-").cut('.')
+  "{whole}{(fraction else "").pad_end(2, fill: '0')}".to_int() else panic("a rope is a number")
+}
+
+test "the printed ropes give the true verdict on long numbers too" (
+  list: GuestList,
+  policy: Policy,
+) {
+  for round in Evening(list.values(), policy).rounds {
+    (low_text, high_text) = write_ropes(round.ropes, 0)
+    (low, high) = (long_hundredths(low_text), long_hundredths(high_text))
+    for near in [low / 100, high / 100] {
+      for number in near - 2..=near + 2 {
+        value = Value.of(number) else continue
+        expect round.ropes.admits(value) == (low <= 100 * value <= high)
+      }
+    }
+  }
 }

@@ -38,6 +38,15 @@ pub data Scene {
 }
 
 pub fn Scene.new(night: Night, beat: Beat, axis: Axis, depths: [F64], width: F64) -> Scene {
+  require depths.size == night.list.guests.size
+
+  // Everyone is in the scene once, with the standing that the night gives them.
+  claim is_permutation(
+    result.people.map(person => person.guest),
+    range_list(0, night.list.guests.size),
+  )
+  claim every person in result.people { person.standing == night.standing(person.guest, beat) }
+
   people = place_people(night, beat, axis, depths, width)
   person_size = (0.19 * (width / F64(people.size)).sqrt()).clamp(0.6, 1.1)
   (low, high) = place_ropes(night, beat, axis, width)
@@ -97,6 +106,9 @@ pub fn depths(by_value: [Int]) -> List<F64> {
 }
 
 fn place_people(night: Night, beat: Beat, axis: Axis, depths: [F64], width: F64) -> List<Person> {
+  claim is_permutation(result.map(person => person.guest), range_list(0, depths.size))
+  claim every person in result { person.standing == night.standing(person.guest, beat) }
+
   queue = List.filled_by(night.last_round(), round => night.leavers(round)).flat_map(it => it)
   spacing = min(88.0, (width - queue_start - 36.0) / F64(max(queue.size - 1, 1)))
 

@@ -14,7 +14,27 @@ test "every guest is drawn in view, and on the right side of the ropes" (
   rule: Rule,
   reach: Reach,
 ) {
-  played = night_of([first] + rest[..min(rest.size, 20)], rule, reach)
+  expect_true_scenes(night_of([first] + rest[..min(rest.size, 20)], rule, reach), 0.0)
+}
+
+// A long number can be nearer to a rope than floating point can tell. The verdict is still exact.
+const long_number_blur = 0.05
+
+test "that holds for numbers of any length, to a twentieth of a pixel" (
+  list: GuestList,
+  policy: Policy,
+) {
+  expect_true_scenes(Night(list, policy), long_number_blur)
+}
+
+test "a guest who is a hair inside a rope is drawn at it, but isn't said to be on it" {
+  list = guest_list.read(Sheet { lines: "42506199\n1\n0\n0" })
+  played = Night(list, Policy { rule: :mean, reach: 15 })
+  expect played.standing(0, played.beat(0)) == :dancing
+  expect_true_scenes(played, long_number_blur)
+}
+
+fn expect_true_scenes(played: Night, blur: F64) {
   for step in 0..=played.last_step() {
     beat = played.beat(step)
     axis = camera(played, beat, 420.0)
@@ -27,9 +47,9 @@ test "every guest is drawn in view, and on the right side of the ropes" (
       x = person.x - slant * (floor_front - person.y)
       past_rope = max(shown.low.x - x, x - shown.high.x)
       match person.standing {
-        :dancing => expect past_rope < 0.0
-        :on_rope => expect past_rope.abs() < 1e-6
-        :spotted => expect past_rope > 0.0
+        :dancing => expect past_rope < blur
+        :on_rope => expect past_rope.abs() < 1e-6 + blur
+        :spotted => expect past_rope > -blur
         :outside => expect person.y == pavement
       }
     }
