@@ -67,11 +67,15 @@ fn read_entries(lines: Str) -> List<Entry> {
 
 const separators = ascii_set(" \t,;:=")
 
+// A name loses all of these from its end at once. If trimming it later laid bare a comma, the name
+// would be shorter each time that its list was written out and read again.
+const trailers = ascii_set(" \t,;:=\r\u{c}")
+
 fn read_line(line: Str) -> (Text, Written) {
   var number_start = line.size
   while number_start > 0 and not separates(line, number_start - 1) { number_start -= 1 }
   var name_end = number_start
-  while name_end > 0 and separators.has(line[name_end - 1]) { name_end -= 1 }
+  while name_end > 0 and trailers.has(line[name_end - 1]) { name_end -= 1 }
   (name, gap, last) = (line[..name_end], line[name_end..number_start], line[number_start..])
 
   number = numbers.read(last) catch misread { fail Fault.misread(misread) }
@@ -114,6 +118,18 @@ pub fn GuestList.heading(self) -> Text {
   if @unit.is_empty() { @title } else { "{@title} ({@unit})" }
 }
 
+// The same guests and numbers, written with this many decimals, if they all still fit.
+pub fn GuestList.in_places(self, places: Places) -> GuestList? {
+  var guests = List<Guest>()
+  for guest in @guests {
+    value = try Written { digits: guest.value, places: @places }.in_places(places)
+    guests.push(Guest { name: guest.name, value })
+  }
+
+  GuestList { title: @title, unit: @unit, places, guests }
+}
+
+// This reads back with fewer decimals if a what-if has left every number ending in a zero.
 pub fn GuestList.sheet(self) -> Sheet {
   lines = @guests.map(guest => "{guest.name}, {numbers.write_plain(guest.value, @places)}")
   Sheet { title: @title, unit: @unit, lines: lines.join("\n") }

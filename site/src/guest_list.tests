@@ -1,3 +1,5 @@
+import ./made_up { Typed, WhatIf }
+
 fn guests_in(lines: Str) -> List<(Text, Int)> {
   read(Sheet { lines }).guests.map(guest => (guest.name, Int(guest.value)))
 }
@@ -52,4 +54,41 @@ test "any text is either read whole or refused" (lines: Text) {
 test "a list's own sheet reads back the same" {
   list = read(Sheet { title: "Odd", lines: "Flat 2, -30\n2019\t1,200.5\nLee, Ann, 5\n7" })
   expect read(list.sheet()) == list
+}
+
+test "so does any list's" (typed: Typed) {
+  list = typed.list()
+  expect read(list.sheet()) == list
+}
+
+test "after what-ifs, a sheet has the same names and numbers" (typed: Typed, what_ifs: List<WhatIf>) {
+  list = made_up.after(typed.list(), what_ifs)
+  expect read(list.sheet()).in_places(list.places) == list
+}
+
+test "an unseen character after a name doesn't keep a comma on it, or hide a second number" {
+  unseen = each("\u{c}", "\r")
+  expect guests_in("Ann,{unseen} 5\n={unseen} 6") == [("Ann", 5), ("Guest 2", 6)]
+  expect faults_in("1 2{unseen} 3") == [(1, Fault.several_numbers)]
+}
+
+type Gap = space | comma | tab | colon
+type Short = Int where -999 <= it <= 999
+
+// The generated sheets above leave out whatever is refused, so they'd pass if everything were.
+test "a sheet of ordinary lines is accepted, with each name and number as it was typed" (
+  first: (u8, Gap, Short, Places),
+  rest: List<(u8, Gap, Short, Places)>,
+) {
+  names = ["Ann", "Zoë O'Neil", "Flat 2", "Lee, Ann", "2019 class", "🕺"]
+  gaps = [" ", ", ", "\t", ": "]
+  typed = [first] + rest[..min(rest.size, max_guests - 1)]
+  lines = typed.map(((name, gap, digits, places)) => "{names[name % 6]}{gaps[Int(gap)]}{numbers.write(digits, places)}")
+
+  list = read(Sheet { lines: lines.join("\n") })
+  expect list.guests.size == typed.size
+  for i, (name, _, digits, places) in typed {
+    expect list.guests[i].name == names[name % 6]
+    expect i128(list.guests[i].value) * 10.pow(places) == i128(digits) * 10.pow(list.places)
+  }
 }

@@ -1,5 +1,6 @@
 import test_tabs { css, open_tab }
-import ./helpers { open_list, text_of }
+import ./helpers { guests_who_are, open_list, text_of }
+import ./made_up { Typed, WhatIf }
 import ./samples { Sample }
 
 test "an invitation reads back, unless it's been cut short" (sample: Sample, reach: Reach) {
@@ -9,9 +10,55 @@ test "an invitation reads back, unless it's been cut short" (sample: Sample, rea
   expect unpack(code[..code.size - 4]) is none
 }
 
+test "any list reads back from its invitation, even after what-ifs" (
+  typed: Typed,
+  what_ifs: List<WhatIf>,
+  reaches: (Reach, Reach, Reach),
+) {
+  invitation = Invitation {
+    list: made_up.after(typed.list(), what_ifs),
+    reaches: [reaches.0, reaches.1, reaches.2],
+  }
+
+  expect unpack(invitation.pack()) == invitation
+}
+
+test "so does a full house of the longest numbers" {
+  lines = List.filled_by(200, i => "Student {i}, -999.999999{800 + i}").join("\n")
+  invitation = Invitation { list: guest_list.read(Sheet { lines }), reaches: [10, 50, 15] }
+  expect unpack(invitation.pack()) == invitation
+}
+
 test "an invitation that was made by hand has to keep the limits" {
   reaches = each("[20, 30]", "[20, 30, 0]", "[20, 30, 51]")
   expect unpack(codec.base64_url(`{"sheet": {"lines": "A 1"}, "reaches": ` + reaches + "}")) is none
+}
+
+test "an invitation's decimals can't round a number, or make it too long" {
+  places = each(0, 2, 10, -1)
+  start = `{"sheet": {"lines": "A 99999999999.5"}, "reaches": [20, 30, 15], "places": `
+  expect unpack(codec.base64_url(start + "1}")) is not none
+  expect unpack(codec.base64_url(start + "{places}}")) is none
+}
+
+test "a link that doesn't give its decimals still opens" {
+  code = codec.base64_url(
+    `{"sheet":{"title":"Jumps","unit":"m","lines":"Ann, 1.50\nBo, 2.25"},"reaches":[20,30,15]}`
+  )
+  list = unpack(code)?.list else panic("it can be read")
+  expect list.values().map(value => list.amount(value)) == ["1.50 m", "2.25 m"]
+}
+
+test "a link has a what-if's numbers, and keeps a decimal that it left unused" with test_tabs {
+  tab = open_list("Zoë \"Z\" 🕺 1.5\nBo 2\nCy 3")
+  tab.type("Follow a guest", "Zoë \"Z\" 🕺")
+  tab.type("What if", "1")
+  tab.press("enter")
+  tab.click("Copy a link")
+  link = tab.copied() else panic("a link was copied")
+
+  friend = open_tab("/#" + (link.cut('#').1 else panic("it has a fragment")), browser: "friend")
+  expect guests_who_are(friend, "dancing") == ["Bo, 2.0", "Cy, 3.0", "Zoë \"Z\" 🕺, 1.0"]
 }
 
 test "a link shows a friend the same night, and leaves their own list alone" with test_tabs {

@@ -1,0 +1,53 @@
+// Generated lists, as a class could come by them: typed into the editor, and then played with.
+import ./guest_list { GuestList, Sheet }
+import ./numbers { Places }
+import ./ropes { Value }
+
+// Random text seldom has the characters that part a name from its number, so names are made of these.
+pub table Piece | text: Str {
+  letter | "A"
+  accent | "ë"
+  emoji | "🕺"
+  digit | "7"
+  thousand | "1,200"
+  space | " "
+  tab | "\t"
+  comma | ","
+  semicolon | ";"
+  colon | ":"
+  equals | "="
+  point | "."
+  minus | "-"
+  dollar | "$"
+  quote | "\""
+  backslash | "\\"
+  form_feed | "\u{c}"
+  vertical_tab | "\u{b}"
+  carriage_return | "\r"
+  no_break_space | "\u{a0}"
+  byte_order_mark | "\u{feff}"
+}
+
+pub type Words = List<Piece> where it.size <= 5
+pub data Line { name: Words, digits: Value, places: Places }
+pub data Typed { title: Words, unit: Words, lines: List<Line> }
+pub data WhatIf { guest: u8, value: Value }
+
+fn spell(words: Words) -> Text { words.map(piece => Text(piece.text)).join("") }
+
+// The list that's left once each line that the editor refuses has been taken out.
+pub fn Typed.list(self) -> GuestList {
+  var sheet = Sheet { title: spell(@title), unit: spell(@unit) }
+  for line in @lines {
+    text = "{spell(line.name)} {numbers.write_plain(line.digits, line.places)}\n"
+    longer = Sheet { ..sheet, lines: sheet.lines + text }
+    if guest_list.try_read(longer) is not none { sheet = longer }
+  }
+
+  guest_list.read(if sheet.lines.is_empty() { Sheet { ..sheet, lines: "0" } } else { sheet })
+}
+
+pub fn after(take list: GuestList, what_ifs: [WhatIf]) -> GuestList {
+  for what_if in what_ifs { list.guests[Int(what_if.guest) % list.guests.size].value = what_if.value }
+  list
+}
