@@ -5,12 +5,19 @@ import ./booth { Booth }
 import ./clock
 import ./club
 import ./drag
+import ./editor
 import ./floor { Floor }
 import ./ledger { Ledger }
 import ./list_bar { ListBar }
 import ./lobby { DoorPolicy, Doors }
 import ./terraces { Terraces }
 import ./what_if { WhatIf }
+
+// The page sends no request, so a class's names and numbers stay in the browser.
+claim never uses network
+
+// Only the editor saves anything, so trying a what-if or opening a link leaves your list alone.
+claim never uses Storage.set except [editor.Editor]
 
 view Page() {
   <main class="club" on.keydown.escape={drag.cancel()}>

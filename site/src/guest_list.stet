@@ -20,9 +20,15 @@ pub type Refusal = empty | too_many(count: Int) | bad_lines(List<BadLine>)
 
 data Entry { line_number: Int, line: Text, name: Text, number: Written }
 
+spec fn filled_lines(text: Str) -> Int {
+  text.lines().count(line => not unicode.trim(line).is_empty())
+}
+
 // Every line that isn't blank becomes a guest, or else the whole sheet is refused. A guest who was
 // quietly skipped would move the ropes for everyone.
 pub fn read(sheet: Sheet) -> GuestList {
+  claim if succeeds { result.guests.size == filled_lines(sheet.lines) }
+
   entries = read_entries(sheet.lines)
   if entries.size > max_guests { fail Refusal.too_many(entries.size) }
   places = entries.map(entry => entry.number.places).max() else fail Refusal.empty
@@ -49,6 +55,8 @@ fn or_else(text: Str, fallback: Str) -> Text {
 }
 
 fn read_entries(lines: Str) -> List<Entry> {
+  claim if succeeds { result.size == filled_lines(lines) }
+
   var entries = List<Entry>(), bad_lines = List<BadLine>()
   for index, untrimmed in lines.lines() {
     line = unicode.trim(untrimmed)
@@ -120,8 +128,24 @@ pub fn GuestList.heading(self) -> Text {
 
 // The same guests and numbers, written with this many decimals, if they all still fit.
 pub fn GuestList.in_places(self, places: Places) -> GuestList? {
+  claim if places == @places { result == self }
+  claim if result is some(list) {
+    list.places == places
+      and places >= @places
+      and list.guests.size == @guests.size
+      and every i, guest in list.guests {
+        guest.name == @guests[i].name
+          and guest.value == @guests[i].value * 10.power(places - @places)
+      }
+  }
+
   var guests = List<Guest>()
-  for guest in @guests {
+  for at, guest in @guests {
+    invariant guests.size == at and (at == 0 or places >= @places)
+    invariant every i, done in guests {
+      done.name == @guests[i].name and done.value == @guests[i].value * 10.power(places - @places)
+    }
+
     value = try Written { digits: guest.value, places: @places }.in_places(places)
     guests.push(Guest { name: guest.name, value })
   }

@@ -61,7 +61,10 @@ test "so does any list's" (typed: Typed) {
   expect read(list.sheet()) == list
 }
 
-test "after what-ifs, a sheet has the same names and numbers" (typed: Typed, what_ifs: List<WhatIf>) {
+test "after what-ifs, a sheet has the same names and numbers" (
+  typed: Typed,
+  what_ifs: List<WhatIf>,
+) {
   list = made_up.after(typed.list(), what_ifs)
   expect read(list.sheet()).in_places(list.places) == list
 }
@@ -83,7 +86,14 @@ test "a sheet of ordinary lines is accepted, with each name and number as it was
   names = ["Ann", "Zoë O'Neil", "Flat 2", "Lee, Ann", "2019 class", "🕺"]
   gaps = [" ", ", ", "\t", ": "]
   typed = [first] + rest[..min(rest.size, max_guests - 1)]
-  lines = typed.map(((name, gap, digits, places)) => "{names[name % 6]}{gaps[Int(gap)]}{numbers.write(digits, places)}")
+  lines = typed.map(
+    ((
+      name,
+      gap,
+      digits,
+      places,
+    )) => "{names[name % 6]}{gaps[Int(gap)]}{numbers.write(digits, places)}"
+  )
 
   list = read(Sheet { lines: lines.join("\n") })
   expect list.guests.size == typed.size

@@ -3,28 +3,29 @@ import ./guest_list { GuestList, Sheet }
 import ./numbers { Places }
 import ./ropes { Value }
 
-// Random text seldom has the characters that part a name from its number, so names are made of these.
-pub table Piece | text: Str {
-  letter | "A"
-  accent | "ë"
-  emoji | "🕺"
-  digit | "7"
-  thousand | "1,200"
-  space | " "
-  tab | "\t"
-  comma | ","
-  semicolon | ";"
-  colon | ":"
-  equals | "="
-  point | "."
-  minus | "-"
-  dollar | "$"
-  quote | "\""
-  backslash | "\\"
-  form_feed | "\u{c}"
-  vertical_tab | "\u{b}"
+// Random text seldom has the characters that part a name from its number, so names are made of
+// these.
+pub table Piece   | text: Str {
+  letter          | "A"
+  accent          | "ë"
+  emoji           | "🕺"
+  digit           | "7"
+  thousand        | "1,200"
+  space           | " "
+  tab             | "\t"
+  comma           | ","
+  semicolon       | ";"
+  colon           | ":"
+  equals          | "="
+  point           | "."
+  minus           | "-"
+  dollar          | "$"
+  quote           | "\""
+  backslash       | "\\"
+  form_feed       | "\u{c}"
+  vertical_tab    | "\u{b}"
   carriage_return | "\r"
-  no_break_space | "\u{a0}"
+  no_break_space  | "\u{a0}"
   byte_order_mark | "\u{feff}"
 }
 
@@ -48,6 +49,9 @@ pub fn Typed.list(self) -> GuestList {
 }
 
 pub fn after(take list: GuestList, what_ifs: [WhatIf]) -> GuestList {
-  for what_if in what_ifs { list.guests[Int(what_if.guest) % list.guests.size].value = what_if.value }
+  for what_if in what_ifs {
+    list.guests[Int(what_if.guest) % list.guests.size].value = what_if.value
+  }
+
   list
 }

@@ -1,5 +1,5 @@
 // Decimal numbers as people write them, kept exact.
-import ./ropes { Value }
+import ./ropes { Value, max_value }
 
 pub const max_places = 9
 
@@ -59,6 +59,10 @@ fn without_last_zeros(digits: Str) -> Str {
 
 // The number as a count of the given decimal place, unless that loses a digit or doesn't fit.
 pub fn Written.in_places(self, places: Places) -> Value? {
+  spec exact = @digits * 10.power(max(places - @places, 0))
+  claim (result is not none) == (places >= @places and exact.abs() <= max_value)
+  claim if result is some(value) { value == exact }
+
   if places < @places { return none }
   Value.of(try Int(@digits).checked_mul(10.pow(places - @places)))
 }
