@@ -1,5 +1,10 @@
+import random
 import test_tabs { css, open_tab }
-import ./helpers { open_list, text_of }
+import ./guest_list { Sheet }
+import ./helpers { enter, guests_who_are, open_list, text_of }
+import ./invitation { Invitation }
+import ./model { model_exits }
+import ./ropes { Reach, Rule, Value }
 
 with test_tabs
 
@@ -34,6 +39,57 @@ test "the page tells the same story whatever the order of the list" {
   tab.click("Open the doors")
   tab.click("Skip to closing time")
   expect text_of(tab, ".narration, .tag, .plaque, .count, .verdict p, td") == told
+}
+
+type Seed = Int where 0 <= it < 12
+
+// The proofs stop at the rules' answers. This follows those onto the page, from a link onward.
+test "at every step, the page shows what the textbook gives" (seed: Seed, room: Rule) {
+  set_time_limit(120s)
+  var rng = random.new(seed)
+  values = List<Value>.filled_by(5 + rng.below(8), _ => 120 / (1 + rng.below(20)))
+  reaches = List<Reach>.filled_by(3, _ => 10 + rng.below(16))
+  lines = List.filled_by(values.size, guest => "G{guest}, {values[guest]}")
+  list = guest_list.read(Sheet { lines: lines.join("\n") })
+  exits = Rule.all.map(rule => model_exits(values, rule, reaches[Int(rule)]))
+  own_exits = exits[Int(room)]
+  last_round = own_exits.map(exit => (exit else -1) + 1).max() else panic("there are guests")
+
+  tab = open_tab("/#{Invitation { list, reaches }.pack()}")
+  enter(tab, room.name)
+  for step in 0..2 * last_round {
+    rounds_done = (step + 1) / 2
+    outside = lines_where(lines, own_exits, exit => exit is some(round) and round < rounds_done)
+    spotted = lines_where(lines, own_exits, exit => step % 2 == 0 and exit == step / 2)
+    expect text_of(tab, ".story h2") == "Round {step / 2 + 1}"
+    expect guests_who_are(tab, "outside") == outside and guests_who_are(tab, "spotted") == spotted
+    expect text_of(tab, ".head-count")
+      == "{values.size - outside.size} inside + {outside.size} outside = {values.size}"
+    expect tab.texts(css(".door-count"))
+      == exits.map(it => "{it.count(exit => (exit else rounds_done) >= rounds_done)} inside")
+    tab.click("Step forward")
+  }
+
+  expect text_of(tab, ".story h2") == "Round {last_round + 1}: closing time"
+  expect guests_who_are(tab, "outside") == lines_where(lines, own_exits, exit => exit is not none)
+  expect tab.texts(css(".door-count")) == exits.map(it => "{it.count(exit => exit is none)} inside")
+
+  survived = List.filled_by(values.size, guest => exits.count(it => it[guest] is none))
+  groups = [
+    survived.count(n => n == 3),
+    survived.count(n => n is 1 | 2),
+    survived.count(n => n == 0),
+  ]
+  expect tab.texts(css(".verdict b")) == groups.map(count => "{count}")
+}
+
+fn lines_where(lines: [Text], exits: [Int?], is_wanted: fn(Int?) -> Bool) -> List<Text> {
+  var found = List<Text>()
+  for guest, line in lines {
+    if is_wanted(exits[guest]) { found.push(line) }
+  }
+
+  found.sorted()
 }
 
 test "the whole evening fits a phone" {

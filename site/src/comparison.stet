@@ -56,6 +56,13 @@ pub fn rows(nights: [Night]) -> List<Row> {
     row.name == own[row.guest].name and row.value == own[row.guest].value
   }
 
+  // Each room's column sorts by that room's own rounds.
+  claim every row in result {
+    row.mean == (nights[Int(Rule.mean)].exit_round(row.guest) else max_guests)
+      and row.median == (nights[Int(Rule.median)].exit_round(row.guest) else max_guests)
+      and row.quartiles == (nights[Int(Rule.quartiles)].exit_round(row.guest) else max_guests)
+  }
+
   guests = nights[0].list.guests
   unsorted = nights[0].list.everyone().map(guest => {
     // No night has as many rounds as guests, so those who stayed sort last.

@@ -36,6 +36,22 @@ test "lines that can't be read are named, and keep the doors shut" {
   expect tab.texts(css(".check p"))[3..] == ["6 more lines have problems."]
 }
 
+test "each limit that a list breaks is explained" {
+  tab = open_tab("/")
+  tab.click("Enter your own")
+  tab.paste("Names and numbers", "1\n".repeat(201))
+  expect text_of(tab, ".check") == "The club holds 200, and this list has 201."
+  tab.type("Names and numbers", "Ann 1000000000000\nBo, 1, 2")
+  expect tab.texts(css(".check p")) == [
+    "Line 1, “Ann 1000000000000”, has more than 12 digits, or more than 9 decimals.",
+    "Line 2, “Bo, 1, 2”, has more than one number.",
+  ]
+  tab.type("Names and numbers", "Ann 0.5\nBo 100000000000")
+  expect text_of(tab, ".check")
+    == "Line 2, “Bo 100000000000”, needs more than 12 digits, with as many decimals as the others have."
+  expect tab.is_disabled("Open the doors")
+}
+
 test "an unfinished edit is kept, and doesn't touch the saved list" {
   tab = open_list("Ann 1\nBo 2\nCy 3")
   tab.click("Edit your list")

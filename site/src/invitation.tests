@@ -68,6 +68,8 @@ test "a link shows a friend the same night, and leaves their own list alone" wit
   tab.click("Copy a link")
   link = tab.copied() else panic("a link was copied")
 
+  expect link.cut('#').0.ends_with("/") and not link.has('?')
+
   friend = open_list("Ann 1\nBo 2\nCy 9")
   friend.visit("/#" + (link.cut('#').1 else panic("the link has a fragment")))
   friend.reload()
