@@ -41,11 +41,11 @@ test "the page tells the same story whatever the order of the list" {
   expect text_of(tab, ".narration, .tag, .plaque, .count, .verdict p, td") == told
 }
 
-type Seed = Int where 0 <= it < 12
-
 // The proofs stop at the rules' answers. This follows those onto the page, from a link onward.
-test "at every step, the page shows what the textbook gives" (seed: Seed, room: Rule) {
+test "at every step, the page shows what the textbook gives" {
   set_time_limit(120s)
+  seed = each(0..36)
+  room = Rule.all[seed % 3]
   var rng = random.new(seed)
   values = List<Value>.filled_by(5 + rng.below(8), _ => 120 / (1 + rng.below(20)))
   reaches = List<Reach>.filled_by(3, _ => 10 + rng.below(16))
