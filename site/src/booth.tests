@@ -28,6 +28,15 @@ test "stepping through the night" {
   expect guests_who_are(tab, "outside") == ["Milo, 120 min"]
 }
 
+test "at the door, the narrator and the working are still about the round that's ending" {
+  tab = open_tab("/")
+  for _ in 0..3 { tab.click("Step forward") }
+  expect text_of(tab, ".narration")
+    == "Dev and Rosa are shown the door. The ropes will be set again for those who are left."
+  expect text_of(tab, ".working dd") == "26.5 | 16.30 | −6.09 to 59.09"
+  expect text_of(tab, ".plaque") == "−6.09 | 59.09"
+}
+
 test "the night plays until a round removes nobody" {
   tab = open_tab("/")
   tab.click("Start the night")

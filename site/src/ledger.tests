@@ -37,3 +37,15 @@ test "a spreadsheet gets plain numbers, and no formula from a name" {
   tab.click("Download as CSV")
   expect tab.downloads()[0].text().lines()[1] == `"'+SUM(A1)","-1200.5","Stayed","Stayed","Stayed"`
 }
+
+test "the download's headings say where the sliders are" {
+  tab = open_results()
+  tab.type("Ropes in the Median Lounge", "45")
+  tab.click("Download as CSV")
+  expect tab.downloads()[0]
+    .text()
+    .lines()[0]
+    .ends_with(
+      "(mean ± 2 SD),Median Lounge (median ± 4.5 MAD),Quartile Cellar (quartiles ± 1.5 IQR)"
+    )
+}

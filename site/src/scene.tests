@@ -1,6 +1,7 @@
 import ./guest_list { Sheet }
 import ./night { by_value }
 import ./ropes { Policy, Reach, Rule }
+import ./samples { Sample }
 
 fn night_of(numbers: [i8], rule: Rule, reach: Reach) -> Night {
   lines = numbers.map(number => "{Int(number) * Int(number).abs()}").join("\n")
@@ -54,4 +55,14 @@ fn expect_true_scenes(played: Night, blur: F64) {
       }
     }
   }
+}
+
+test "the queue on the street is in the order that they left" {
+  played = Night(Sample.commutes.list(), Policy { rule: :mean, reach: 20 })
+  beat = played.beat(played.last_step())
+  shown = Scene(played, beat, camera(played, beat, 880.0), depths(by_value(played.list)), 880.0)
+  var queue = shown.people.filter(person => person.y == pavement)
+  queue.sort_with((a, b) => a.x < b.x)
+  expect queue.map(person => played.list.guests[person.guest].name)
+    == ["Milo", "Dev", "Rosa", "Uma", "Ivo", "Gus"]
 }

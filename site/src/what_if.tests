@@ -1,5 +1,5 @@
 import test_tabs { BrowserTab, css, open_tab, wait }
-import ./helpers { guests_who_are, open_list, text_of }
+import ./helpers { guests_who_are, open_list, open_results, text_of }
 
 with test_tabs
 
@@ -90,4 +90,26 @@ test "taking hold of a guest pauses the night" {
   tab.click("Start the night")
   tab.click(css(".guest[data-guest='8'] .handle"))
   expect tab.is_visible("Go on")
+}
+
+test "a guest on the street can't be dragged" {
+  tab = open_tab("/")
+  tab.click("Step forward")
+  wait(2s)
+  tab.finger_down(css("{milo} .handle"), 10.0, 10.0)
+  tab.finger_move(css(".floor"), 300.0, 230.0)
+  tab.finger_up()
+  expect tab.value("What if") == "120"
+}
+
+test "the table and a copy for the editor have a what-if's number" {
+  tab = open_results()
+  tab.type("Follow a guest", "Milo")
+  tab.type("What if", "500")
+  tab.press("enter")
+  expect tab.texts(css(".ledger td"))[..2] == ["Milo", "500 min"]
+
+  tab.click("Enter your own")
+  tab.click("Copy the list on the floor")
+  expect text_of(tab, ".check") == "25 guests, from 5 to 500 min."
 }
