@@ -40,6 +40,7 @@ fn Evening.of_sorted(everyone: [Value], policy: Policy) -> Evening {
 
   var rounds = List<Round>(), crowd: List<Value> = everyone
   loop {
+    // The rounds so far keep an Evening's claims, except that none has been the last.
     invariant 1 <= crowd.size <= max_guests and is_ascending(crowd)
     invariant every round in rounds { is_fair(round, policy) and not round.removes_nobody() }
     invariant every i in 1..rounds.size { rounds[i].crowd == rounds[i - 1].stayers() }
@@ -66,6 +67,8 @@ pub proof fn order_never_matters(values: [Value], reordered: [Value], policy: Po
   spec (first, second) = (Evening(values, policy), Evening(reordered, policy))
   permutation_sorted(first.rounds[0].crowd, second.rounds[0].crowd, (a, b) => a < b)
   rounds_agree(first, second, min(first.rounds.size, second.rounds.size) - 1)
+
+  // The same crowd sets the same ropes, which leave the same crowd for the next round.
   prove every i in 0..first.rounds.size { first.rounds[i] == second.rounds[i] } by {
     rounds_agree(first, second, i)
   }
@@ -98,6 +101,7 @@ pub proof fn the_floor_shows_the_crowd(evening: Evening, index: Size) {
 
   spec everyone = evening.rounds[0].crowd
   if index == 0 {
+    // Nobody has left before the first round.
     filter_all(everyone, value => evening.is_inside_after(0, value))
   } else {
     the_floor_shows_the_crowd(evening, index - 1)
@@ -125,6 +129,9 @@ pub fn Evening.roll_call(self, values: [Value], rounds_done: Int) -> RollCall {
   claim every guest in result.outside { not @is_inside_after(rounds_done, values[guest]) }
 
   everyone = List.filled_by(values.size, guest => guest)
+
+  // Without this, the claims need a much longer search.
+  prove everyone == range_list(0, values.size)
   RollCall {
     inside: everyone.filter(guest => @is_inside_after(rounds_done, values[guest])),
     outside: everyone.filter(guest => not @is_inside_after(rounds_done, values[guest])),

@@ -142,9 +142,6 @@ pub fn GuestList.in_places(self, places: Places) -> GuestList? {
   var guests = List<Guest>()
   for at, guest in @guests {
     invariant guests.size == at and (at == 0 or places >= @places)
-    invariant every i, done in guests {
-      done.name == @guests[i].name and done.value == @guests[i].value * 10.power(places - @places)
-    }
 
     value = try Written { digits: guest.value, places: @places }.in_places(places)
     guests.push(Guest { name: guest.name, value })

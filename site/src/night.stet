@@ -155,17 +155,10 @@ pub proof fn the_roll_call_is_the_crowd(night: Night, beat: Beat) {
   )
 
   spec (done, values) = (beat.rounds_done(), night.list.values())
-  spec stays = values.filter(value => night.evening.is_inside_after(done, value))
   evening.the_floor_shows_the_crowd(night.evening, done)
-  permutation_filter(
-    night.evening.rounds[0].crowd,
-    values,
-    value => night.evening.is_inside_after(done, value),
-  )
   inside_values(night, done, values.size)
   prove night.roll_call(beat).inside == range_list(0, values.size)
     .filter(guest => night.evening.is_inside_after(done, values[guest]))
-  prove night.roll_call(beat).inside.map(guest => night.list.guests[guest].value) == stays
 }
 
 // Between a round's spotlight and its door, the street gains just the leavers who are named.
@@ -195,11 +188,7 @@ pub proof fn the_night_follows_the_textbook(night: Night, beat: Beat, guest: Int
 
   spec (own, ascending) = (night.list.guests[guest].value, night.evening.rounds[beat.round].crowd)
   the_roll_call_is_the_crowd(night, beat)
-  prove ropes.follow_the_textbook(night.ropes(beat.round), ascending, night.evening.policy)
   prove night.ropes(beat.round).side(own) == textbook.side(own, ascending, night.evening.policy)
   prove crowd.sorted() == ascending.sorted()
   prove side == textbook.side(own, ascending, night.evening.policy)
-  prove night.ropes(beat.round).admits(own) == (side != :beyond)
-  prove night.ropes(beat.round).touches(own) == (side == :on_rope)
-  prove night.evening.is_inside_after(beat.round, own)
 }

@@ -99,6 +99,7 @@ pub proof fn wider_is_never_stricter(crowd: [Value], narrow: Policy, wide: Polic
   prove near.measures == far.measures and near.reach <= far.reach
   match near.measures {
     :mean(_, _, scatter) => {
+      // The mean's rule compares squares.
       prove near.reach * near.reach <= far.reach * far.reach
       scaling_keeps_order(near.reach * near.reach, far.reach * far.reach, scatter)
     }

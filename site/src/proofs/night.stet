@@ -8,11 +8,6 @@ proof fn nobody_leaves_at_closing(night: Night, guest: Int) {
   spec (own, last) = (night.list.guests[guest].value, night.last_round())
   evening.the_floor_shows_the_crowd(night.evening, last)
   prove night.list.values()[guest] == own
-  prove night.evening.rounds[0].crowd.has(own)
-  if night.evening.is_inside_after(last, own) {
-    prove night.evening.rounds[last].crowd.has(own)
-    prove night.evening.rounds[last].removes_nobody()
-  }
 }
 
 proof fn somebody_leaves(night: Night, round: Int) {
@@ -21,11 +16,9 @@ proof fn somebody_leaves(night: Night, round: Int) {
 
   spec this = night.evening.rounds[round]
   evening.the_floor_shows_the_crowd(night.evening, round)
-  prove not this.removes_nobody()
   if this.crowd.first_where(value => not this.ropes.admits(value)) is some(value) {
     prove night.evening.rounds[0].crowd.has(value) and night.evening.is_inside_after(round, value)
     prove night.list.values().has(value)
-    if night.list.values().find(value) is some(guest) { prove night.exits[guest] == round }
   }
 }
 

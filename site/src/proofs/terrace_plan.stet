@@ -27,8 +27,6 @@ proof fn everyone_is_placed(night: Night, terraces: [Terrace], survivors: [Climb
   )
 
   lower_terraces(night, terraces, terraces.size)
-  prove terraces[..terraces.size].flat_map(level => guests_of(level.climbers))
-    == terraces.flat_map(level => guests_of(level.climbers))
   permutation_partition(
     range_list(0, night.list.guests.size),
     guest => night.exit_round(guest) is some(exit) and exit < terraces.size,
