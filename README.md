@@ -32,24 +32,62 @@ is kept in your browser. A link carries its list after the `#`, which isn't sent
 
 ## The rules that it keeps
 
-These are **proved**, for every list and every multiple in each room:
+These are **proved**, for every list and every multiple in each room.
 
-- Everyone outside the ropes leaves together, and nobody else does. The next ropes are set by just
-  those who are left, and nobody comes back.
-- The order of the list never matters. Any order gives the same crowds and the same ropes.
-- The evening stops at the first round that removes nobody. It always gets there, with no overflow.
-- Those inside and those outside add up to the original list, with nobody lost or counted twice.
+The ropes:
+
+- They stand exactly where the formulas above put them. `textbook` states those again in exact
+  fractions, and the code is proved to agree about every value: inside, on a rope or outside.
+- A guest who is exactly on a rope stays for that round.
 - No round empties a room, and nobody is thrown out from between two guests who stay.
-- A guest whom the arithmetic puts exactly on a rope stays for that round. The arithmetic is in
-  whole numbers, so nothing is rounded.
+- For the same crowd, a larger multiple never shuts out someone whom a smaller one admits.
+- The Median Lounge and the Quartile Cellar never throw out a guest in the middle of the crowd.
+
+The night:
+
+- Each room's night has the list and the multiple that it was given.
+- Everyone outside the ropes leaves together, and nobody else does. The next ropes are set by just
+  those who are counted as inside, and nobody comes back.
+- The order of the list never matters. Any order gives the same crowds and the same ropes.
+- Each round is played in turn. Closing time comes at the first round that removes nobody, and at no
+  other. The evening always gets there, with no overflow.
+- At every step, those inside and those outside add up to the original list, with nobody lost or
+  counted twice. A round's leavers are just those who go from one to the other.
+
+What's handed to the drawings:
+
+- The floor has every guest once, with the standing that the night gives them.
+- The terraces have every guest once: at the round in which they left, or else on the roof.
+- The three groups under "Who survives which definition" add up to the list, and each guest is in
+  the right one. The table has one row for each guest.
+
+Reading a list:
+
+- A list that's accepted has as many guests as it has lines that aren't blank.
+- Giving a number more decimals never changes it, and taking decimals away is refused.
+
+The **compiler checks** that the page's code sends no request, and that only the editor saves
+anything. So a what-if or a link can't overwrite your list by itself.
+
+**Where the proofs stop.** They end at the answers of plain functions, before any view, and say
+nothing about a position on the screen. Only making a night is proved never to panic. The other
+claims are about calls that return, and what those ask of the page is **checked at run time**, such
+as one multiple for each room and a step that isn't negative.
 
 These are only **tested**:
 
-- That the ropes are where the formulas above put them, and so who is exactly on one. They're
-  compared with answers worked by hand, and with a separate textbook version on generated lists.
-- Reading a list, and saving, sharing and downloading one.
-- All that's drawn or printed: the floor, the terraces, the narration, the figures and the table.
-  The proofs cover the functions that say who is where, and not the drawing of their answers.
+- That `textbook` itself means the formulas above. The ropes are compared with answers worked by
+  hand, and with a separate floating-point version on generated lists, of up to 200 guests and
+  stretched to 12 digits.
+- That a line is read as the name and number that were typed, and that a bad line is named.
+- That a link gives back the same list, and a copy for the editor the same names and numbers. Both
+  are tried on generated names and numbers, before and after what-ifs.
+- Saving and downloading a list.
+- That the page gives the rules the right list, multiples and step, and draws and prints their
+  answers: the floor, the terraces, the narration, the figures and the table. Generated lists are
+  stepped through on the page, and its guests and counts are compared with the floating-point version.
+- That each guest is drawn on the right side of the ropes. Drawings use floating point, so with very
+  long numbers that's tested to a twentieth of a pixel.
 - Playback, dragging, and fitting a phone. Nothing tests the animations, or a real screen reader.
 
 ## Choices that the brief left open
@@ -58,13 +96,17 @@ These are only **tested**:
 - If the spread is zero, both ropes are on one spot and only those on it stay. A lone guest stays.
 - The multiple can't go below 1, where a room could throw everyone out.
 - A printed rope is rounded inward if it would otherwise seem to admit a value that it shuts out.
+- A list has only as many decimals as its numbers need, so 1.0 and 2.0 are read as 1 and 2. A link
+  keeps a decimal that a what-if has left unused, but a copy for the editor drops it.
 - When the room that you're watching closes, its neighbors skip to their own ends.
 
 ## The code
 
-It's all in site/src. `ropes`, `evening` and `night` have the rules and their proofs, and
-`numbers` and `guest_list` read a list. `scene`, `terrace_plan` and `words` work out what to show,
-as plain functions. `club`, `clock`, `lists` and `drag` hold the state, and `app` leads to the views.
+It's all in site/src. `ropes`, `evening` and `night` have the rules and their claims, with the longer
+lemmas in proofs/. `textbook` and model.tests check `ropes`, so they must share no code with it.
+`numbers` and `guest_list` read a list. `scene`, `terrace_plan`, `comparison` and `words` work out
+what to show, as plain functions. `club`, `clock`, `lists` and `drag` hold the state, and `app` leads
+to the views.
 
 It uses Stet's look, icons, tabs, dialog, toasts, tooltips and data table. It leaves out these parts:
 
