@@ -102,6 +102,13 @@ test "the whole evening fits a phone" {
   expect not tab.overflows_horizontally(css(".ledger"))
 }
 
+test "a guest who is known by an e-mail address doesn't push the buttons off a phone" {
+  tab = open_list("maximiliana.featherstonehaugh@students.example.edu 100\n" + "Bo 2\n".repeat(7))
+  tab.resize(360, 740)
+  (button, stage) = (tab.bounding_box("Skip to closing time"), tab.bounding_box(css(".stage")))
+  expect button.x + button.width < stage.x + stage.width
+}
+
 test "whatever is pressed, the head count matches the guests who are drawn" {
   set_time_limit(120s)
   tab = open_tab("/")
