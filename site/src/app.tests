@@ -1,5 +1,5 @@
 import random
-import test_tabs { css, open_tab }
+import test_tabs { BrowserTab, css, open_tab }
 import ./guest_list { Sheet }
 import ./helpers { enter, guests_who_are, open_list, text_of }
 import ./invitation { Invitation }
@@ -107,6 +107,27 @@ test "a guest who is known by an e-mail address doesn't push the buttons off a p
   tab.resize(360, 740)
   (button, stage) = (tab.bounding_box("Skip to closing time"), tab.bounding_box(css(".stage")))
   expect button.x + button.width < stage.x + stage.width
+}
+
+// A link can bring a longer title or unit than the editor allows. The table scrolls in its own box.
+test "however long a list's words are, nothing is pushed out of sight" {
+  set_time_limit(120s)
+  word = "w".repeat(each(16, 60, 400))
+  width = each(360, 1280)
+  lines = "{word} 100\n" + "Bo 2\n".repeat(7)
+  list = guest_list.read(Sheet { title: word, unit: word, lines })
+  tab = open_tab("/#{Invitation { list, reaches: [20, 30, 15] }.pack()}")
+  tab.resize(width, 740)
+  tab.type("Follow a guest", word)
+  tab.type("What if", "99")
+  tab.press("enter")
+  expect overflowing(tab, ["html", ".stage", ".what-if"]) == []
+  tab.click("Unfold the terraces")
+  expect overflowing(tab, ["html", ".stage", ".verdicts"]) == []
+}
+
+fn overflowing(tab: BrowserTab, boxes: [Str]) -> List<Text> {
+  boxes.filter(box => tab.overflows_horizontally(css(box))).map(box => Text(box))
 }
 
 test "whatever is pressed, the head count matches the guests who are drawn" {
