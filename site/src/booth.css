@@ -3,7 +3,7 @@
 /* The story keeps room for its longest lines, so that the page doesn't jump as it plays. */
 .story { flex: 1 1 20rem; min-height: 5.6rem }
 h2 { margin: 0; font: italic 1.3rem var(--font-heading); color: var(--room) }
-.narration { margin: 0.2rem 0 0; font-size: 1rem; line-height: 1.35 }
+.narration { margin: 0.2rem 0 0; font-size: 1rem; line-height: 1.35; overflow-wrap: anywhere }
 
 .deck { display: grid; gap: 0.5rem; align-content: center; justify-items: center; margin-inline: auto }
 .transport { display: flex; gap: 0.4rem }

@@ -11,7 +11,7 @@
   background: var(--card);
 }
 select { width: 11rem }
-.hint { margin: 0; color: var(--muted-foreground) }
+.hint { margin: 0; color: var(--muted-foreground); overflow-wrap: anywhere }
 .trial { display: flex; gap: 0.5rem; align-items: center; white-space: nowrap }
 .trial input { width: 7rem }
 
