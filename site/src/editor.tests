@@ -36,6 +36,13 @@ test "lines that can't be read are named, and keep the doors shut" {
   expect tab.texts(css(".check p"))[3..] == ["6 more lines have problems."]
 }
 
+test "someone who types 1,200 after a name is told to leave the comma out" {
+  tab = open_tab("/")
+  tab.click("Enter your own")
+  tab.type("Names and numbers", "Ann 1,200")
+  expect tab.has_text(css(".check"), "no comma in thousands")
+}
+
 test "each limit that a list breaks is explained" {
   tab = open_tab("/")
   tab.click("Enter your own")
