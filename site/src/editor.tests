@@ -43,6 +43,32 @@ test "someone who types 1,200 after a name is told to leave the comma out" {
   expect tab.has_text(css(".check"), "no comma in thousands")
 }
 
+table Remedy | advice: Str             | comma_becomes: Str {
+  point      | "a point for decimals"  | "."
+  space      | "a space after a name"  | " "
+  nothing    | "no comma in thousands" | ""
+}
+
+test "whatever an unclear comma was meant as, the advice says how to write that" {
+  (line, name, amount) = each(
+    ("Ann 1,75", "Ann", "1.75"),
+    ("Ann,1,125", "Ann", "1.125"),
+    ("Player 1,172", "Player 1", "172"),
+    ("2019,172", "2019", "172"),
+    ("Ann 1,200", "Ann", "1,200"),
+    ("Ann $250,000", "Ann", "250,000"),
+    ("1,200", "Guest 1", "1,200"),
+  )
+  (before, after) = line.cut_last(',')
+  message = check(Sheet { lines: line }).messages[0]
+  advised = Remedy.all.filter(remedy => message.contains(remedy.advice))
+  expect advised.any(remedy => {
+    mended = Sheet { lines: "{before}{remedy.comma_becomes}{after else ""}" }
+    list = guest_list.try_read(mended) else return false
+    list.guests[0].name == name and list.amount(list.guests[0].value) == amount
+  })
+}
+
 test "each limit that a list breaks is explained" {
   tab = open_tab("/")
   tab.click("Enter your own")
