@@ -101,8 +101,7 @@ fn explain_line(line: BadLine) -> Text {
 fn complaint(fault: Fault) -> Text {
   match fault {
     :misread(:not_a_number) => "doesn't end in a plain number."
-    :misread(:unclear_comma) =>
-      "has an unclear comma. Use a point for decimals, and a space after a name."
+    :misread(:unclear_comma) => "has an unclear comma. Use a point for decimals, a space after a name, and no comma in thousands."
     :misread(:too_long) => "has more than 12 digits, or more than {numbers.max_places} decimals."
     :several_numbers => "has more than one number."
     :too_long_for_list => "needs more than 12 digits, with as many decimals as the others have."

@@ -28,7 +28,7 @@ test "lines that can't be read are named, and keep the doors shut" {
   tab.type("Names and numbers", "Ann 170\nBo tall\nCy 1,75")
   expect tab.texts(css(".check p")) == [
     "Line 2, “Bo tall”, doesn't end in a plain number.",
-    "Line 3, “Cy 1,75”, has an unclear comma. Use a point for decimals, and a space after a name.",
+    "Line 3, “Cy 1,75”, has an unclear comma. Use a point for decimals, a space after a name, and no comma in thousands.",
   ]
   expect tab.is_disabled("Open the doors")
 
