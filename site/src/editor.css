@@ -1,4 +1,4 @@
-.editor { width: min(34rem, 100vw - 1rem) }
+.editor { width: min(39rem, 100vw - 1rem) }
 h2 { margin: 0; font: italic 1.5rem var(--font-heading) }
 .about { display: grid; grid-template-columns: minmax(0, 2fr) minmax(0, 1fr); gap: 0.75rem }
 textarea { height: min(16rem, 32vh); max-height: none; field-sizing: fixed; font-family: ui-monospace, monospace }

@@ -57,7 +57,13 @@ pub view Editor(on.close) {
         for i, line in @checked.messages key i { <p>{line}</p> }
       </div>
       <footer>
+        // These fill only an empty box, so that they can't wipe out a list that's half typed.
         if @sheet.lines.is_blank() {
+          if lists.own_sheet is some(saved) {
+            <button type="button" class="ghost" on.click={@draft.set(saved)}>
+              "Copy the saved list"
+            </button>
+          }
           <button type="button" class="ghost" on.click={@draft.set(club.list.sheet())}>
             "Copy the list on the floor"
           </button>

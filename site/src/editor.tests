@@ -96,6 +96,28 @@ test "an unfinished edit is kept, and doesn't touch the saved list" {
   expect tab.value("Names and numbers") == "Ann 1\nBo"
 }
 
+test "an edit can be given up, and the saved list comes back as it was typed" {
+  tab = open_list("Ann: 1.0\nBo: 2.0")
+  tab.click("Edit your list")
+  expect not tab.is_visible("Copy the saved list")
+  tab.type("Names and numbers", "")
+  tab.click("Not now")
+  tab.click("Heights")
+  tab.click("Edit your list")
+  tab.click("Copy the saved list")
+  expect tab.value("Names and numbers") == "Ann: 1.0\nBo: 2.0"
+}
+
+test "a saved list that's now refused isn't lost" {
+  tab = open_tab("/")
+  tab.store(:local, "own-list", `{"lines": "Ann 1\nBo tall"}`)
+  tab.reload()
+  expect tab.has_text(css(".toasts"), "Your saved list has a line that can't be read.")
+  tab.click("Edit your list")
+  tab.click("Copy the saved list")
+  expect text_of(tab, ".check") == "Line 2, “Bo tall”, doesn't end in a plain number."
+}
+
 test "a sample can be copied to edit" {
   tab = open_tab("/")
   tab.click("Savings")

@@ -24,7 +24,7 @@ pub view ListBar() {
     }
     <button class="edit" on.click={@is_editing = true}>
       <Icon name={icons.pencil}/>
-      if lists.own_list is none { "Enter your own" } else { "Edit your list" }
+      if lists.own_sheet is none { "Enter your own" } else { "Edit your list" }
     </button>
     <button
       class="icon ghost"

@@ -15,10 +15,21 @@ pub type Source = sample(Sample) | own | invited
 pub var source = Source.sample(:commutes)
 
 live saved = storage.slot("own-list", Sheet {})
+pub live own_sheet: Sheet? = if @saved.value.lines.is_blank() { none } else { @saved.value }
+
+// An earlier version of the page may have saved a sheet that this one refuses.
 pub live own_list = guest_list.try_read(@saved.value)
 
 task return_to_own_list {
-  if router.fragment().is_empty() { open_own() }
+  if not router.fragment().is_empty() { return }
+  open_own()
+  if @own_sheet is not none and @own_list is none {
+    toasts.show(
+      "Your saved list has a line that can't be read. Edit your list to mend it.",
+      kind: :warning,
+      duration: 0s,
+    )
+  }
 }
 
 task accept_invitation {
