@@ -38,6 +38,16 @@ test "each line that could be misread is reported by its number" {
   ]
 }
 
+fn lines_refused(lines: Str) -> List<Int> { faults_in(lines).map(((number, _)) => number) }
+
+test "a row whose cell is empty doesn't take its number from the name" {
+  expect lines_refused("Student 6\t172\nStudent 7\t\n2019\t\nStudent 8\t165") == [2, 3]
+}
+
+test "a cell isn't read as just its last word" {
+  expect lines_refused("Ann\t5' 10\nBo, 1 h 30\nCy: 1 200\nDi\t- 5") == [1, 2, 3, 4]
+}
+
 expect faults_in("Ann 0.001\nBo 5000000000") == [(2, Fault.too_long_for_list)]
 
 test "a list has from 1 to 200 guests" {
