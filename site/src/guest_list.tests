@@ -112,3 +112,45 @@ test "a sheet of ordinary lines is accepted, with each name and number as it was
     expect i128(list.guests[i].value) * 10.pow(places) == i128(digits) * 10.pow(list.places)
   }
 }
+
+table Name | text: Str {
+  plain    | "Ann"
+  numbered | "Student 7"
+  year     | "2019"
+  surname  | "Lee, Flat 2"
+  absent   | ""
+}
+
+// What someone might put in a spreadsheet's cell. Only `number` is one plain number.
+type Cell =
+  | number(Value, Places)
+  | empty
+  | in_two_units(u8, u8)
+  | in_groups(u8, u8)
+  | spaced_minus(u8)
+
+fn Cell.text(self) -> Text {
+  match self {
+    :number(digits, places) => numbers.write_plain(digits, places)
+    :empty => ""
+    :in_two_units(large, small) => "{large} ft {small}"
+    :in_groups(thousands, rest) => "{thousands} {Int(rest).zero_pad(3)}"
+    :spaced_minus(size) => "- {size}"
+  }
+}
+
+test "a row is read as its first cell's name and its second cell's number, or else refused" (
+  cell: Cell,
+  has_spare_column: Bool,
+) {
+  (name, gap) = (each(Name.all), each("\t", ", ", "; ", ": ", " = "))
+  row = "{name.text}{gap}{cell.text()}{if has_spare_column and gap == "\t" { gap } else { "" }}"
+  list = try_read(Sheet { lines: row })
+  :number(digits, places) = cell else {
+    expect list is none
+    return
+  }
+
+  guest = Guest { name: if name == :absent { "Guest 1" } else { name.text }, value: digits }
+  expect (list else panic("a plain number is accepted")).in_places(places)?.guests == [guest]
+}
