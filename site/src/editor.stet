@@ -110,6 +110,7 @@ fn complaint(fault: Fault) -> Text {
     :misread(:unclear_comma) => "has an unclear comma. Use a point for decimals, a space after a name, and no comma in thousands."
     :misread(:too_long) => "has more than 12 digits, or more than {numbers.max_places} decimals."
     :several_numbers => "has more than one number."
+    :empty_cell => "ends in an empty cell. Fill that in, or take out the tab before it."
     :too_long_for_list => "needs more than 12 digits, with as many decimals as the others have."
   }
 }

@@ -69,6 +69,14 @@ test "whatever an unclear comma was meant as, the advice says how to write that"
   })
 }
 
+test "a pasted row with an empty cell is named" {
+  tab = open_tab("/")
+  tab.click("Enter your own")
+  tab.paste("Names and numbers", "Student 6\t172\nStudent 7\t\n")
+  expect text_of(tab, ".check")
+    == "Line 2, “Student 7”, ends in an empty cell. Fill that in, or take out the tab before it."
+}
+
 test "each limit that a list breaks is explained" {
   tab = open_tab("/")
   tab.click("Enter your own")

@@ -14,7 +14,7 @@ pub data Guest { name: Text, value: Value }
 pub data GuestList { title: Text, unit: Text, places: Places, guests: List<Guest> }
   where 1 <= guests.size <= max_guests
 
-pub type Fault = misread(Misread) | several_numbers | too_long_for_list
+pub type Fault = misread(Misread) | several_numbers | empty_cell | too_long_for_list
 pub data BadLine { number: Int, text: Text, fault: Fault }
 pub type Refusal = empty | too_many(count: Int) | bad_lines(List<BadLine>)
 
@@ -61,7 +61,7 @@ fn read_entries(lines: Str) -> List<Entry> {
   for index, untrimmed in lines.lines() {
     line = unicode.trim(untrimmed)
     if line.is_empty() { continue }
-    (name, number) = read_line(line) catch fault {
+    (name, number) = read_line(untrimmed) catch fault {
       bad_lines.push(BadLine { number: index + 1, text: line, fault })
       continue
     }
@@ -79,7 +79,8 @@ const separators = ascii_set(" \t,;:=")
 // would be shorter each time that its list was written out and read again.
 const trailers = ascii_set(" \t,;:=\r\u{c}")
 
-fn read_line(line: Str) -> (Text, Written) {
+fn read_line(untrimmed: Str) -> (Text, Written) {
+  line = unicode.trim(untrimmed)
   var number_start = line.size
   while number_start > 0 and not separates(line, number_start - 1) { number_start -= 1 }
   var name_end = number_start
@@ -91,7 +92,26 @@ fn read_line(line: Str) -> (Text, Written) {
   // "Player 1,172" could be Player 1 with 172, or Player with 1172.
   if last.has(',') and gap is "" | " " | "," { fail Fault.misread(:unclear_comma) }
   if holds_a_number(name) { fail Fault.several_numbers }
+  check_last_cell(untrimmed)
   (Text(name), number)
+}
+
+// In a row that has cells, the last word needn't be the guest's number. It may be the end of a name
+// whose own cell is empty, or the end of something longer.
+fn check_last_cell(row: Str) {
+  cells = row.split('\t').list().map(cell => unicode.trim(cell))
+  last = cells.find_last_where(cell => not cell.is_empty()) else panic("the row has a number")
+  cell = cells[last]
+  if last < cells.size - 1 and (last == 0 or not numbers.is_number(cell)) { fail Fault.empty_cell }
+
+  // Punctuation begins a cell too, as in "Ann, 1 h 30".
+  var start = cell.size
+  while start > 0 and (cell[start - 1] == ' ' or not separates(cell, start - 1)) { start -= 1 }
+  if last == 0 and start == 0 { return }
+
+  (earlier_words, some(_)) = cell[start..].trim().cut_last(' ') else return
+  if earlier_words.bytes.any(byte => byte.is_digit()) { fail Fault.several_numbers }
+  if ["-", "−"].any(minus => earlier_words.starts_with(minus)) { fail Fault.misread(:not_a_number) }
 }
 
 // A comma or a colon between two digits is taken as part of the number, so that 1:30 is refused

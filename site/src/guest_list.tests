@@ -48,6 +48,11 @@ test "a cell isn't read as just its last word" {
   expect lines_refused("Ann\t5' 10\nBo, 1 h 30\nCy: 1 200\nDi\t- 5") == [1, 2, 3, 4]
 }
 
+test "a name may still be indented, or run over several cells" {
+  expect guests_in("\tAnn 1\n•\tBo 2\nLee, Cy - 3\n4\tDi\t4\t\t\n Flat 2 5 ")
+    == [("Ann", 1), ("•\tBo", 2), ("Lee, Cy -", 3), ("4\tDi", 4), ("Flat 2", 5)]
+}
+
 expect faults_in("Ann 0.001\nBo 5000000000") == [(2, Fault.too_long_for_list)]
 
 test "a list has from 1 to 200 guests" {

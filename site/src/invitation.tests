@@ -49,6 +49,11 @@ test "a link that doesn't give its decimals still opens" {
   expect list.values().map(value => list.amount(value)) == ["1.50 m", "2.25 m"]
 }
 
+test "so does one whose names hold part of a cell" {
+  code = codec.base64_url(`{"sheet":{"lines":"Ann\t5 ft, 10\nBo, -, 5"},"reaches":[20,30,15]}`)
+  expect unpack(code)?.list.values() == [10, 5]
+}
+
 test "a link has a what-if's numbers, and keeps a decimal that it left unused" with test_tabs {
   tab = open_list("Zoë \"Z\" 🕺 1.5\nBo 2\nCy 3")
   tab.type("Follow a guest", "Zoë \"Z\" 🕺")
