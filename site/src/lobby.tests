@@ -18,6 +18,12 @@ test "each room shows its own working" {
   expect text_of(tab, ".working dd") == "16.5 and 34 | 17.5 | −9.75 to 60.25"
 }
 
+test "a class of 40 with a mean of 1.025 sees 1.03, as it would by hand" {
+  tab = open_list("0\n".repeat(10) + "1\n".repeat(19) + "2\n".repeat(11))
+  expect tab.texts(css(".working dd"))[0] == "1.03"
+  expect tab.texts(css(".average"))[0] == "Average 1.03 before, 1.03 after"
+}
+
 test "the rooms keep the same hours" {
   tab = open_tab("/")
   tab.click("Step forward")
