@@ -6,19 +6,40 @@ fn ropes_of(crowd: [Value], rule: Rule, reach: Reach) -> Ropes {
   Ropes.around(crowd.sorted(), Policy { rule, reach })
 }
 
+fn printed(ropes: Ropes) -> List<Text> {
+  exact = figures(ropes)
+  [exact.low_anchor, exact.high_anchor, exact.spread, exact.low, exact.high].map(it => write(it, 0))
+}
+
 test "each rule's measures" {
-  expect of(ropes_of([10, 20, 30], :mean, 25))
-    == Reading { low_anchor: 20.0, high_anchor: 20.0, spread: 10.0, low: -5.0, high: 45.0 }
-  expect of(ropes_of([0, 4, 5, 20], :median, 30))
-    == Reading { low_anchor: 4.5, high_anchor: 4.5, spread: 2.5, low: -3.0, high: 12.0 }
-  expect of(ropes_of([2, 4, 8, 14], :quartiles, 10))
-    == Reading { low_anchor: 3.0, high_anchor: 11.0, spread: 8.0, low: -5.0, high: 19.0 }
+  mean = ropes_of([10, 20, 30], :mean, 25)
+  expect of(mean) == Reading { low: -5.0, high: 45.0 }
+  expect printed(mean) == ["20", "20", "10", "−5", "45"]
+
+  median = ropes_of([0, 4, 5, 20], :median, 30)
+  expect of(median) == Reading { low: -3.0, high: 12.0 }
+  expect printed(median) == ["4.5", "4.5", "2.5", "−3", "12"]
+
+  quartiles = ropes_of([2, 4, 8, 14], :quartiles, 10)
+  expect of(quartiles) == Reading { low: -5.0, high: 19.0 }
+  expect printed(quartiles) == ["3", "11", "8", "−5", "19"]
 }
 
 test "only an exact measure loses its last zeros" {
-  expect [35.0, 35.5, 35.001, -0.001, 1234.567].map(measure => write(measure, 0))
+  expect [35_000, 35_500, 35_001, -1, 1_234_567].map(top => write(fraction(top, 1000), 0))
     == ["35", "35.5", "35.00", "0.00", "1,234.57"]
-  expect write(170.0, 2) == "1.70"
+  expect write(fraction(170, 1), 2) == "1.70"
+}
+
+test "a half is rounded away from zero" {
+  expect [1025, -1025, 1024, -1024].map(top => write(fraction(top, 1000), 0))
+    == ["1.03", "−1.03", "1.02", "−1.02"]
+}
+
+test "a rope is drawn where it's printed" (list: GuestList, policy: Policy) {
+  ropes = Ropes.around(list.values().sorted(), policy)
+  expect (of(ropes).low - F64(figures(ropes).low.halves) / 200.0).abs() < 0.01
+  expect (of(ropes).high - F64(figures(ropes).high.halves) / 200.0).abs() < 0.01
 }
 
 test "a rope isn't rounded onto a value that it shuts out" {

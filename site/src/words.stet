@@ -48,7 +48,7 @@ pub fn narration(night: Night, beat: Beat) -> Text {
 fn on_the_ropes(night: Night, beat: Beat) -> Text {
   guests = by_value(night.list).filter(guest => night.standing(guest, beat) == :on_rope)
   if guests.is_empty() { return "" }
-  if readings.of(night.ropes(beat.round)).spread == 0.0 {
+  if readings.figures(night.ropes(beat.round)).spread.is_zero() {
     spot = night.list.amount(night.list.guests[guests[0]].value)
     return " The {rooms.spread_name(night.rule())} is zero, so only those at exactly {spot} may stay."
   }
@@ -65,9 +65,9 @@ fn verdict(night: Night, beat: Beat) -> Text {
 // The figures that a student would need to check a round's ropes by hand.
 pub fn working(night: Night, round: Int) -> List<(Text, Text)> {
   ropes = night.ropes(round)
-  (reading, places) = (readings.of(ropes), night.list.places)
+  (figures, places) = (readings.figures(ropes), night.list.places)
   (low_anchor, high_anchor) =
-    (readings.write(reading.low_anchor, places), readings.write(reading.high_anchor, places))
+    (readings.write(figures.low_anchor, places), readings.write(figures.high_anchor, places))
   (low, high) = readings.write_ropes(ropes, places)
   anchors: (Text, Text) = match night.rule() {
     :mean => ("Mean", low_anchor)
@@ -77,7 +77,7 @@ pub fn working(night: Night, round: Int) -> List<(Text, Text)> {
 
   [
     anchors,
-    (rooms.spread_name(night.rule()), readings.write(reading.spread, places)),
+    (rooms.spread_name(night.rule()), readings.write(figures.spread, places)),
     ("Ropes", "{low} to {high}"),
   ]
 }
