@@ -109,7 +109,7 @@ pub fn Night.standing(self, guest: Int, beat: Beat) -> Standing {
   claim (result == :outside) == not @evening.is_inside_after(beat.rounds_done(), own)
 
   // The spotlight is on just those who leave in this round.
-  claim if beat.phase == :spotlight { (result == :spotted) == (@exit_round(guest) == beat.round) }
+  claim (result == :spotted) == (beat.phase != :door and @exit_round(guest) == beat.round)
 
   // Whoever is shown on a rope doesn't leave in this round.
   claim if result == :on_rope { @exit_round(guest) != beat.round }
