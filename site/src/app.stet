@@ -9,12 +9,16 @@ import ./editor
 import ./floor { Floor }
 import ./ledger { Ledger }
 import ./list_bar { ListBar }
+import ./lists
 import ./lobby { DoorPolicy, Doors }
 import ./terraces { Terraces }
 import ./what_if { WhatIf }
 
 // The page sends no request, so a class's names and numbers stay in the browser.
 claim never uses network
+
+// A reload sends the address to the server, so the only change to it is to take a link's list off.
+claim never uses Nav except [lists.page_address, lists.forget_invitation]
 
 // Only the editor saves anything, so trying a what-if or opening a link leaves your list alone.
 claim never uses Storage.set except [editor.Editor]

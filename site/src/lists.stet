@@ -53,12 +53,14 @@ pub action copy_link() {
   skip if running
 
   code = Invitation { list: club.list, reaches: club.reaches }.pack()
-  if await Clipboard.write("{window.location.href.cut('#').0}#{code}") {
+  if await Clipboard.write("{page_address()}#{code}") {
     toasts.show("Copied a link to this list and these ropes.", kind: :success)
   } else {
     toasts.show("This browser wouldn't copy the link.", kind: :error)
   }
 }
+
+fn page_address() -> Text { window.location.href.cut('#').0 }
 
 // Otherwise a reload would bring back the invitation's list.
 fn forget_invitation() {
