@@ -12,6 +12,21 @@ looks unusual. Three rooms do this with three definitions, so a class can see wh
 
 It's written in Stet. Stet's pages are experimental, and this one has only been tried in Chromium.
 
+## Open questions for the owner
+
+1. **Should a line that could mean two things be refused?** The last number on a line is the
+   guest's, and all before it is the name. That reads `Flat 2 30` and `Ann - 170` as they're meant.
+   But `Ann 5 ft 10` is "Ann 5 ft" with 10, `Ann 1 200` is 200, `Ann - 5` is positive, and
+   `Ann, 170, F, 65` is 65. Only the name and the editor's range show it. The page could refuse all
+   such lines, or list how it has read them.
+2. **Should a list keep decimals that its numbers don't use?** Now 1.70 and 1.80 are read as 1.7 and
+   1.8, so a what-if can't try 1.75. A copy for the editor also drops a decimal that a what-if has
+   left unused, though a link keeps it. No number changes. The page could keep the zeros as they're
+   typed, or let a what-if add decimals.
+3. **Should the floor zoom in at closing time?** It keeps the round before's ropes in view, so that
+   they're seen to tighten. After one far guest, such as 1700 typed for 170, that leaves the
+   survivors in a sliver. The terraces do spread them out.
+
 ## Using it
 
 - Pick a made-up sample, or press **Enter your own** and type or paste one guest on each line.
@@ -22,8 +37,12 @@ It's written in Stet. Stet's pages are experimental, and this one has only been 
   doesn't alter the saved list, but a copied link and the CSV file have the numbers as they stand.
 
 A list has 1 to 200 guests. Its numbers can have 9 decimals, and 12 digits once they're all written
-with as many decimals. A line that can't be read is named, and never skipped or rounded. Your list
-is kept in your browser. A link carries its list after the `#`, which isn't sent to the server.
+with as many decimals. A line that can't be read is named, and never skipped or rounded. That
+includes a pasted row whose number is missing, and a cell such as `1 h 30`.
+
+One list is kept in your browser, and so is an unfinished edit. Empty the editor's box, and you can
+copy in the saved list or the one on the floor, with its title and unit. A link carries its list
+after the `#`, which isn't sent to the server.
 
     stet run --watch                    # serves it on this computer, with Node 22.15 or later
     stet prove --thorough
@@ -63,11 +82,13 @@ What's handed to the drawings:
 
 Reading a list:
 
-- A list that's accepted has as many guests as it has lines that aren't blank.
+- A list that's accepted has as many guests as it has lines that aren't blank. Which name and number
+  each one gets is only tested.
 - Giving a number more decimals never changes it, and taking decimals away is refused.
 
-The **compiler checks** that the page's code sends no request, and that only the editor saves
-anything. So a what-if or a link can't overwrite your list by itself.
+The **compiler checks** that the page's code sends no request and draws no link, and that just two
+small functions can change its address. It also checks that only the editor saves anything. So a
+what-if or a link can't overwrite your list by itself.
 
 **Where the proofs stop.** They end at the answers of plain functions, before any view, and say
 nothing about a position on the screen. Only making a night is proved never to panic. The other
@@ -82,7 +103,10 @@ These are only **tested**:
 - That a line is read as the name and number that were typed, and that a bad line is named.
 - That a link gives back the same list, and a copy for the editor the same names and numbers. Both
   are tried on generated names and numbers, before and after what-ifs.
-- Saving and downloading a list.
+- Saving and downloading a list, and that the editor leaves the saved one alone until you open the
+  doors.
+- That each printed mean, median, quartile, spread and rope is the true one, correctly rounded.
+  They're compared with the formulas in whole numbers, on generated lists.
 - That the page gives the rules the right list, multiples and step, and draws and prints their
   answers: the floor, the terraces, the narration, the figures and the table. Generated lists are
   stepped through on the page, and its guests and counts are compared with the floating-point version.
@@ -95,15 +119,16 @@ These are only **tested**:
 - The ropes usually tighten, but they're set afresh each round, so one can move outward.
 - If the spread is zero, both ropes are on one spot and only those on it stay. A lone guest stays.
 - The multiple can't go below 1, where a room could throw everyone out.
+- A figure is printed with two more decimals than the list has, unless it's exact with fewer. A half
+  is rounded away from zero.
 - A printed rope is rounded inward if it would otherwise seem to admit a value that it shuts out.
-- A list has only as many decimals as its numbers need, so 1.0 and 2.0 are read as 1 and 2. A link
-  keeps a decimal that a what-if has left unused, but a copy for the editor drops it.
 - When the room that you're watching closes, its neighbors skip to their own ends.
 
 ## The code
 
 It's all in site/src. `ropes`, `evening` and `night` have the rules and their claims, with the longer
-lemmas in proofs/. `textbook` and model.tests check `ropes`, so they must share no code with it.
+lemmas in proofs/. `textbook` and model.tests check `ropes`, and words.tests checks `readings`, so
+they must share no code with what they check.
 `numbers` and `guest_list` read a list. `scene`, `terrace_plan`, `comparison` and `words` work out
 what to show, as plain functions. `club`, `clock`, `lists` and `drag` hold the state, and `app` leads
 to the views.
