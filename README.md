@@ -126,12 +126,11 @@ These are only **tested**:
 
 ## The code
 
-It's all in site/src. `ropes`, `evening` and `night` have the rules and their claims, with the longer
-lemmas in proofs/. `textbook` and model.tests check `ropes`, and words.tests checks `readings`, so
-they must share no code with what they check.
-`numbers` and `guest_list` read a list. `scene`, `terrace_plan`, `comparison` and `words` work out
-what to show, as plain functions. `club`, `clock`, `lists` and `drag` hold the state, and `app` leads
-to the views.
+It's all in site/src. `ropes`, `evening` and `night` have the rules and their claims, with the
+longer lemmas in proofs/. `textbook` and model.tests check `ropes`, and words.tests checks
+`readings`, so they must share no code with what they check. `numbers` and `guest_list` read a list.
+`scene`, `terrace_plan`, `comparison` and `words` work out what to show, as plain functions. `club`,
+`clock`, `lists` and `drag` hold the state, and `app` leads to the views.
 
 It uses Stet's look, icons, tabs, dialog, toasts, tooltips and data table. It leaves out these parts:
 
