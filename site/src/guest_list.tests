@@ -48,6 +48,40 @@ test "a cell isn't read as just its last word" {
   expect lines_refused("Ann\t5' 10\nBo, 1 h 30\nCy: 1 200\nDi\t- 5") == [1, 2, 3, 4]
 }
 
+test "a line that could mean two things is refused by its number" {
+  doubtful = each(
+    "Ann 5 ft 10",
+    "Ann 5ft 10",
+    "Ann 1 200",
+    "Ann 1 h 30",
+    "Ann 10 - 15",
+    "Flat 2 30",
+    "2019 30",
+    "Ann 170, Bo 180, Cy 165",
+    "Ann, 170, F, 65",
+    "Ann\t170\tF\t65",
+    "Ann: 170, Bo: 180",
+    "- 5",
+  )
+  expect lines_refused("Zed 1\n\n{doubtful}\nYara 2") == [3]
+}
+
+test "a line that can mean only one thing is read as that" {
+  (line, name, number) = each(
+    ("Flat 2, 30", "Flat 2", 30),
+    ("Flat 2: 30", "Flat 2", 30),
+    ("Flat 2\t30", "Flat 2", 30),
+    ("2019, 30", "2019", 30),
+    ("Lee, Flat 2, 30", "Lee, Flat 2", 30),
+    ("Lee, Ann, 170", "Lee, Ann", 170),
+    ("R2D2 96", "R2D2", 96),
+    ("Ann - 170", "Ann", 170),
+    ("Ann -5", "Ann", -5),
+    ("Student 7", "Student", 7),
+  )
+  expect guests_in(line) == [(name, number)]
+}
+
 test "a name may still be indented, or run over several cells" {
   expect guests_in("\tAnn 1\n•\tBo 2\nLee, Cy - 3\n4\tDi\t4\t\t\n Flat 2 5 ")
     == [("Ann", 1), ("•\tBo", 2), ("Lee, Cy -", 3), ("4\tDi", 4), ("Flat 2", 5)]
