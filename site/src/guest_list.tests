@@ -193,3 +193,62 @@ test "a row is read as its first cell's name and its second cell's number, or el
   guest = Guest { name: if name == :absent { "Guest 1" } else { name.text }, value: digits }
   expect (list else panic("a plain number is accepted")).in_places(places)?.guests == [guest]
 }
+
+// The rules for a line again, over the words that it's built from, so that nothing here is parsed.
+table Word  | text: Str | is_numeric: Bool | is_number: Bool {
+  plain     | "Ann"     | false            | false
+  with_code | "李2D2"   | false            | false
+  number    | "5"       | true             | true
+  with_unit | "5ft"     | true             | false
+  with_sign | "#3"      | true             | false
+}
+
+table Joint | text: Str | is_mark: Bool {
+  space     | " "       | false
+  dash      | " - "     | false
+  tab       | "\t"      | true
+  comma     | ", "      | true
+  semicolon | ";"       | true
+  colon     | ": "      | true
+  equals    | "="       | true
+}
+
+// Each word of the name has a joint after it, and the last joint leads to the guest's number.
+fn should_be_refused(name: [(Word, Joint)]) -> Bool {
+  var cells = List<List<Word>>(), cell = List<Word>()
+  for at, (word, joint) in name {
+    cell.push(word)
+    if joint.is_mark or at == name.size - 1 { cells.push(replace(edit cell, [])) }
+  }
+
+  is_set_off = name[name.size - 1].1.is_mark
+  if name.any(((word, _)) => word.is_numeric) and not is_set_off { return true }
+  if cells.size > 1 and cells.any(it => it.size == 1 and it[0].is_number) { return true }
+
+  // Nor can the number share a later cell with any digit, or the name be a row of numbers.
+  if cells.size > 1 and not is_set_off { return cells[cells.size - 1].has(:with_code) }
+  name.size > 1
+    and name.all(((word, _)) => word.is_number)
+    and name[..name.size - 1].all(((_, joint)) => joint == :space)
+}
+
+test "every line with up to three words in its name is read or refused, just as the rules say" {
+  set_time_limit(120s)
+  parts = Word.all.flat_map(word => Joint.all.map(joint => (word, joint)))
+  first = each(parts)
+  expect_the_rules([first])
+  for second in parts {
+    expect_the_rules([first, second])
+    for third in parts { expect_the_rules([first, second, third]) }
+  }
+}
+
+fn expect_the_rules(name: [(Word, Joint)]) {
+  start = name.map(((word, joint)) => "{word.text}{joint.text}").join("")
+  line = "{start}-12"
+  if should_be_refused(name) {
+    expect (line, lines_refused(line)) == (line, [1])
+  } else {
+    expect guests_in(line) == [(Text(start.trim_suffix(name[name.size - 1].1.text)), -12)]
+  }
+}
