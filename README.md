@@ -14,16 +14,11 @@ It's written in Stet. Stet's pages are experimental, and this one has only been 
 
 ## Open questions for the owner
 
-1. **Should a line that could mean two things be refused?** The last number on a line is the
-   guest's, and all before it is the name. That reads `Flat 2 30` and `Ann - 170` as they're meant.
-   But `Ann 5 ft 10` is "Ann 5 ft" with 10, `Ann 1 200` is 200, `Ann - 5` is positive, and
-   `Ann, 170, F, 65` is 65. Only the name and the editor's range show it. The page could refuse all
-   such lines, or list how it has read them.
-2. **Should a list keep decimals that its numbers don't use?** Now 1.70 and 1.80 are read as 1.7 and
+1. **Should a list keep decimals that its numbers don't use?** Now 1.70 and 1.80 are read as 1.7 and
    1.8, so a what-if can't try 1.75. A copy for the editor also drops a decimal that a what-if has
    left unused, though a link keeps it. No number changes. The page could keep the zeros as they're
    typed, or let a what-if add decimals.
-3. **Should the floor zoom in at closing time?** It keeps the round before's ropes in view, so that
+2. **Should the floor zoom in at closing time?** It keeps the round before's ropes in view, so that
    they're seen to tighten. After one far guest, such as 1700 typed for 170, that leaves the
    survivors in a sliver. The terraces do spread them out.
 
@@ -37,8 +32,7 @@ It's written in Stet. Stet's pages are experimental, and this one has only been 
   doesn't alter the saved list, but a copied link and the CSV file have the numbers as they stand.
 
 A list has 1 to 200 guests. Its numbers can have 9 decimals, and 12 digits once they're all written
-with as many decimals. A line that can't be read is named, and never skipped or rounded. That
-includes a pasted row whose number is missing, and a cell such as `1 h 30`.
+with as many decimals. A line that can't be read is named, and never skipped or rounded.
 
 One list is kept in your browser, and so is an unfinished edit. Empty the editor's box, and you can
 copy in the saved list or the one on the floor, with its title and unit. A link carries its list
@@ -48,6 +42,29 @@ after the `#`, which isn't sent to the server.
     stet prove --thorough
     stet test --thorough --scripts      # some of the tests need Chromium
     stet release                        # writes the site to site/dist
+
+## How a line is read
+
+The last word is the guest's number, and what comes before it is the name. A *mark* is a tab, comma,
+semicolon, colon or equals sign that separates things, which a comma or a colon between two digits
+doesn't. Marks divide a line into cells, and marks and spaces divide it into words. A word is
+*numeric* if it has a digit with no letter before it: `5`, `5ft` and `#3` are, and `R2D2` isn't.
+
+- If the name has a numeric word, a mark must set the guest's number off from the name. So
+  `Ann 5 ft 10` and `Flat 2 30` are refused, and `Flat 2, 30` is read.
+- If the name has several cells and any of them is a number, as in `Ann, 170, F, 65`, the line is
+  refused. That goes for a number such as `1,75` too, which couldn't be read.
+- A hyphen with a space on each side, straight after the name, is only a dash. It isn't a mark or a
+  minus sign, and it's left out of the name. `- 5` and `Ann, - 5` are refused.
+- Also refused are a pasted row whose number is missing, a name that's just a row of numbers, a
+  number that shares a later cell with another digit (`Lee, R2D2 96`), and a comma that could mean
+  two things (`Ann 1,200`).
+
+**The limit of these rules** is that they can't tell what was meant. `Student 7` is still Student
+with 7, `Ann - 5` is positive, and `Ann, 5 ft, 10` is "Ann, 5 ft" with 10.
+
+A saved list that these rules refuse is kept, and the page asks you to mend it. A link opens with the
+names and numbers that it was made with, even if those lines would be refused in the editor.
 
 ## The rules that it keeps
 
@@ -100,7 +117,8 @@ These are only **tested**:
 - That `textbook` itself means the formulas above. The ropes are compared with answers worked by
   hand, and with a separate floating-point version on generated lists, of up to 200 guests and
   stretched to 12 digits.
-- That a line is read as the name and number that were typed, and that a bad line is named.
+- That a line is read as the rules above say, or else named. Every mix of each kind of word and
+  separator is tried, for names of up to three words.
 - That a link gives back the same list, and a copy for the editor the same names and numbers. Both
   are tried on generated names and numbers, before and after what-ifs.
 - Saving and downloading a list, and that the editor leaves the saved one alone until you open the

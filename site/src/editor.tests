@@ -28,7 +28,7 @@ test "lines that can't be read are named, and keep the doors shut" {
   tab.type("Names and numbers", "Ann 170\nBo tall\nCy 1,75")
   expect tab.texts(css(".check p")) == [
     "Line 2, “Bo tall”, doesn't end in a plain number.",
-    "Line 3, “Cy 1,75”, has an unclear comma. Use a point for decimals, a space after a name, and no comma in thousands.",
+    "Line 3, “Cy 1,75”, has an unclear comma. Use a point for decimals, a comma and a space after a name, and no comma in thousands.",
   ]
   expect tab.is_disabled("Open the doors")
 
@@ -43,10 +43,10 @@ test "someone who types 1,200 after a name is told to leave the comma out" {
   expect tab.has_text(css(".check"), "no comma in thousands")
 }
 
-table Remedy | advice: Str             | comma_becomes: Str {
-  point      | "a point for decimals"  | "."
-  space      | "a space after a name"  | " "
-  nothing    | "no comma in thousands" | ""
+table Remedy | advice: Str                        | comma_becomes: Str {
+  point      | "a point for decimals"             | "."
+  space      | "a comma and a space after a name" | ", "
+  nothing    | "no comma in thousands"            | ""
 }
 
 test "whatever an unclear comma was meant as, the advice says how to write that" {
@@ -69,6 +69,23 @@ test "whatever an unclear comma was meant as, the advice says how to write that"
   })
 }
 
+test "a doubtful line is named, with advice that mends it" {
+  (line, advice, mended, first_guest) = each(
+    ("Flat 2 30", "a comma and a space after the name", "Flat 2, 30", ("Flat 2", 30)),
+    ("Lee, R2D2 96", "a comma and a space after the name", "Lee, R2D2, 96", ("Lee, R2D2", 96)),
+    ("Ann 5 ft 10", "one plain number", "Ann 70", ("Ann", 70)),
+    ("Ann 1 200", "one plain number", "Ann 1200", ("Ann", 1200)),
+    ("Ann 170, Bo 180", "Give each guest a line", "Ann 170\nBo 180", ("Ann", 170)),
+    ("Ann, 170, F, 65", "just one name and one number", "Ann, 170", ("Ann", 170)),
+    ("- 5", "Join it to the number", "-5", ("Guest 1", -5)),
+    ("Di, - 5", "take it out", "Di, 5", ("Di", 5)),
+  )
+  [message] = check(Sheet { lines: "\n{line}" }).messages else panic("there's one problem")
+  expect message.starts_with("Line 2, “{line}”, ") and message.contains(advice)
+  guest = guest_list.read(Sheet { lines: mended }).guests[0]
+  expect (guest.name[..], Int(guest.value)) == first_guest
+}
+
 test "a pasted row with an empty cell is named" {
   tab = open_tab("/")
   tab.click("Enter your own")
@@ -85,7 +102,7 @@ test "each limit that a list breaks is explained" {
   tab.type("Names and numbers", "Ann 1000000000000\nBo, 1, 2")
   expect tab.texts(css(".check p")) == [
     "Line 1, “Ann 1000000000000”, has more than 12 digits, or more than 9 decimals.",
-    "Line 2, “Bo, 1, 2”, has more than one number.",
+    "Line 2, “Bo, 1, 2”, has more than one number. Keep just one name and one number on each line.",
   ]
   tab.type("Names and numbers", "Ann 0.5\nBo 100000000000")
   expect text_of(tab, ".check")
@@ -124,6 +141,21 @@ test "a saved list that's now refused isn't lost" {
   tab.click("Edit your list")
   tab.click("Copy the saved list")
   expect text_of(tab, ".check") == "Line 2, “Bo tall”, doesn't end in a plain number."
+}
+
+test "a saved list with doubtful lines can be copied and mended" {
+  tab = open_tab("/")
+  tab.store(:local, "own-list", `{"lines": "Ann, 170, F, 65\nFlat 2 30"}`)
+  tab.reload()
+  expect tab.has_text(css(".toasts"), "Your saved list has a line that can't be read.")
+  tab.click("Edit your list")
+  tab.click("Copy the saved list")
+  expect tab.value("Names and numbers") == "Ann, 170, F, 65\nFlat 2 30"
+  expect tab.texts(css(".check p")).map(message => Text(message[..6])) == ["Line 1", "Line 2"]
+
+  tab.type("Names and numbers", "Ann, 170\nFlat 2, 30")
+  tab.click("Open the doors")
+  expect guests_who_are(tab, "dancing") == ["Ann, 170", "Flat 2, 30"]
 }
 
 test "a sample can be copied to edit" {

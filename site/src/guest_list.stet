@@ -14,7 +14,18 @@ pub data Guest { name: Text, value: Value }
 pub data GuestList { title: Text, unit: Text, places: Places, guests: List<Guest> }
   where 1 <= guests.size <= max_guests
 
-pub type Fault = misread(Misread) | several_numbers | empty_cell | too_long_for_list
+// A link's lines were written by the page, so its names are already settled. They may be ones that
+// an earlier version took, and that would now be doubted if they were typed.
+pub type Origin = typed | link
+
+pub type Fault =
+  | misread(Misread)
+  | several_numbers
+  | number_not_set_off
+  | loose_minus
+  | empty_cell
+  | too_long_for_list
+
 pub data BadLine { number: Int, text: Text, fault: Fault }
 pub type Refusal = empty | too_many(count: Int) | bad_lines(List<BadLine>)
 
@@ -26,10 +37,10 @@ spec fn filled_lines(text: Str) -> Int {
 
 // Every line that isn't blank becomes a guest, or else the whole sheet is refused. A guest who was
 // quietly skipped would move the ropes for everyone.
-pub fn read(sheet: Sheet) -> GuestList {
+pub fn read(sheet: Sheet, origin: Origin = :typed) -> GuestList {
   claim if succeeds { result.guests.size == filled_lines(sheet.lines) }
 
-  entries = read_entries(sheet.lines)
+  entries = read_entries(sheet.lines, origin)
   if entries.size > max_guests { fail Refusal.too_many(entries.size) }
   places = entries.map(entry => entry.number.places).max() else fail Refusal.empty
 
@@ -46,22 +57,22 @@ pub fn read(sheet: Sheet) -> GuestList {
   GuestList { title: or_else(sheet.title, "Our list"), unit: sheet.unit.trim(), places, guests }
 }
 
-pub fn try_read(sheet: Sheet) -> GuestList? {
-  read(sheet) catch _ { return none }
+pub fn try_read(sheet: Sheet, origin: Origin = :typed) -> GuestList? {
+  read(sheet, origin: origin) catch _ { return none }
 }
 
 fn or_else(text: Str, fallback: Str) -> Text {
   if text.is_blank() { fallback } else { text.trim() }
 }
 
-fn read_entries(lines: Str) -> List<Entry> {
+fn read_entries(lines: Str, origin: Origin) -> List<Entry> {
   claim if succeeds { result.size == filled_lines(lines) }
 
   var entries = List<Entry>(), bad_lines = List<BadLine>()
   for index, untrimmed in lines.lines() {
     line = unicode.trim(untrimmed)
     if line.is_empty() { continue }
-    (name, number) = read_line(untrimmed) catch fault {
+    (name, number) = read_line(untrimmed, origin) catch fault {
       bad_lines.push(BadLine { number: index + 1, text: line, fault })
       continue
     }
@@ -73,19 +84,21 @@ fn read_entries(lines: Str) -> List<Entry> {
   entries
 }
 
+const marks = ascii_set("\t,;:=")
 const separators = ascii_set(" \t,;:=")
 
 // A name loses all of these from its end at once. If trimming it later laid bare a comma, the name
 // would be shorter each time that its list was written out and read again.
 const trailers = ascii_set(" \t,;:=\r\u{c}")
 
-fn read_line(untrimmed: Str) -> (Text, Written) {
+fn read_line(untrimmed: Str, origin: Origin) -> (Text, Written) {
   line = unicode.trim(untrimmed)
   var number_start = line.size
   while number_start > 0 and not separates(line, number_start - 1) { number_start -= 1 }
   var name_end = number_start
   while name_end > 0 and trailers.has(line[name_end - 1]) { name_end -= 1 }
-  (name, gap, last) = (line[..name_end], line[name_end..number_start], line[number_start..])
+  (gap, last) = (line[name_end..number_start], line[number_start..])
+  name = if origin == :typed { without_dash(line[..name_end], gap) } else { line[..name_end] }
 
   number = numbers.read(last) catch misread { fail Fault.misread(misread) }
 
@@ -93,7 +106,52 @@ fn read_line(untrimmed: Str) -> (Text, Written) {
   if last.has(',') and gap is "" | " " | "," { fail Fault.misread(:unclear_comma) }
   if holds_a_number(name) { fail Fault.several_numbers }
   check_last_cell(untrimmed)
+  if origin == :typed { check_name(name, gap) }
   (Text(name), number)
+}
+
+// The hyphen in "Ann - 170" is only a dash. It needs a space on each side, and no mark before it.
+fn without_dash(name: Str, gap: Str) -> Str {
+  before = name.strip_suffix(" -") else return name
+  kept = before.trim_end_chars(trailers)
+  if gap.starts_with(" ") and not has_mark(before[kept.size..]) { kept } else { name }
+}
+
+fn has_mark(gap: Str) -> Bool { gap.bytes.any(byte => marks.has(byte)) }
+
+// What comes before the last word may be part of the number, or another column, or another guest.
+fn check_name(name: Str, gap: Str) {
+  cells = cells_of(name)
+  if cells.size > 1 and cells.any(cell => is_meant_as_number(cell)) { fail Fault.several_numbers }
+  if has_mark(gap) { return }
+  if name is "-" | "−" { fail Fault.loose_minus }
+  if cells.any(cell => unicode.words(cell).any(word => is_numeric(word))) {
+    fail Fault.number_not_set_off
+  }
+}
+
+fn cells_of(name: Str) -> List<Str> {
+  var cells = List<Str>(), start = 0
+  for at in 0..=name.size {
+    if at == name.size or (marks.has(name[at]) and separates(name, at)) {
+      cells.push(unicode.trim(name[start..at]))
+      start = at + 1
+    }
+  }
+
+  cells
+}
+
+// A column of 1,75 is a number too, though it isn't one that could be read.
+fn is_meant_as_number(cell: Str) -> Bool {
+  _ = numbers.read(cell) catch misread { return misread != :not_a_number }
+  true
+}
+
+// 5, 5ft and #3 are numeric, and R2D2 isn't.
+fn is_numeric(word: Str) -> Bool {
+  (before_letters, _) = unicode.split_prefix_where(word, char => not unicode.is_letter(char))
+  before_letters.char_list().any(char => unicode.is_digit(char))
 }
 
 // In a row that has cells, the last word needn't be the guest's number. It may be the end of a name
@@ -110,8 +168,8 @@ fn check_last_cell(row: Str) {
   if last == 0 and start == 0 { return }
 
   (earlier_words, some(_)) = cell[start..].trim().cut_last(' ') else return
-  if earlier_words.bytes.any(byte => byte.is_digit()) { fail Fault.several_numbers }
-  if ["-", "−"].any(minus => earlier_words.starts_with(minus)) { fail Fault.misread(:not_a_number) }
+  if earlier_words.bytes.any(byte => byte.is_digit()) { fail Fault.number_not_set_off }
+  if ["-", "−"].any(minus => earlier_words.starts_with(minus)) { fail Fault.loose_minus }
 }
 
 // A comma or a colon between two digits is taken as part of the number, so that 1:30 is refused

@@ -83,8 +83,30 @@ test "a line that can mean only one thing is read as that" {
 }
 
 test "a name may still be indented, or run over several cells" {
-  expect guests_in("\tAnn 1\n•\tBo 2\nLee, Cy - 3\n4\tDi\t4\t\t\n Flat 2 5 ")
-    == [("Ann", 1), ("•\tBo", 2), ("Lee, Cy -", 3), ("4\tDi", 4), ("Flat 2", 5)]
+  expect guests_in("\tAnn 1\n•\tBo 2\nLee, Cy - 3\n#4\tDi\t4\t\t\n Flat 2, 5 ")
+    == [("Ann", 1), ("•\tBo", 2), ("Lee, Cy", 3), ("#4\tDi", 4), ("Flat 2", 5)]
+}
+
+test "a further column is noticed wherever it is, and even if it couldn't be read" {
+  row = each("4\tDi\t4\t\t", "Ann,170,F,65", "Ann;1,75;F;65", "1234567890123\tAnn\t65")
+  expect faults_in(row) == [(1, Fault.several_numbers)]
+}
+
+test "another kind of space or digit doesn't hide a numeric word" {
+  expect faults_in(each("Ann\u{a0}1 200", "Ann ５ ft 10")) == [(1, Fault.number_not_set_off)]
+}
+
+test "a hyphen is a dash only between spaces, and straight after a name" {
+  expect guests_in("Ann  -  1\nBo - , 2\nCy -, 3\nDi- 4\nEd - Flo - 5\n-\t6\nGil, - , 7") == [
+    ("Ann", 1),
+    ("Bo", 2),
+    ("Cy -", 3),
+    ("Di-", 4),
+    ("Ed - Flo", 5),
+    ("-", 6),
+    ("Gil, -", 7),
+  ]
+  expect lines_refused("Ann, - 5\n − 5\n- - 5\nAnn - 1,200\n1 2 - , 3") == [1, 2, 3, 4, 5]
 }
 
 expect faults_in("Ann 0.001\nBo 5000000000") == [(2, Fault.too_long_for_list)]
@@ -134,7 +156,11 @@ test "a sheet of ordinary lines is accepted, with each name and number as it was
 ) {
   names = ["Ann", "Zoë O'Neil", "Flat 2", "Lee, Ann", "2019 class", "🕺"]
   gaps = [" ", ", ", "\t", ": "]
-  typed = [first] + rest[..min(rest.size, max_guests - 1)]
+  var typed = [first] + rest[..min(rest.size, max_guests - 1)]
+  for edit line in typed {
+    if names[line.0 % 6] is "Flat 2" | "2019 class" and line.1 == :space { line.1 = :comma }
+  }
+
   lines = typed.map(
     ((
       name,

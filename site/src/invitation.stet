@@ -25,6 +25,6 @@ pub fn unpack(code: Str) -> Invitation? {
   bytes = try codec.from_base64(code)
   packed = try json.try_decode<Packed>(try bytes.utf8())
   if packed.reaches.size != Rule.all.size { return none }
-  list = try guest_list.try_read(packed.sheet)
+  list = try guest_list.try_read(packed.sheet, origin: :link)
   Invitation { list: try list.in_places(packed.places else list.places), reaches: packed.reaches }
 }

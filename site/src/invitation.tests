@@ -1,4 +1,5 @@
 import test_tabs { css, open_tab }
+import ./guest_list { Origin }
 import ./helpers { guests_who_are, open_list, text_of }
 import ./made_up { Typed, WhatIf }
 import ./samples { Sample }
@@ -14,9 +15,10 @@ test "any list reads back from its invitation, even after what-ifs" (
   typed: Typed,
   what_ifs: List<WhatIf>,
   reaches: (Reach, Reach, Reach),
+  origin: Origin,
 ) {
   invitation = Invitation {
-    list: made_up.after(typed.list(), what_ifs),
+    list: made_up.after(typed.list(origin: origin), what_ifs),
     reaches: [reaches.0, reaches.1, reaches.2],
   }
 
@@ -52,6 +54,20 @@ test "a link that doesn't give its decimals still opens" {
 test "so does one whose names hold part of a cell" {
   code = codec.base64_url(`{"sheet":{"lines":"Ann\t5 ft, 10\nBo, -, 5"},"reaches":[20,30,15]}`)
   expect unpack(code)?.list.values() == [10, 5]
+}
+
+// The page made this from "Ann, 170, F, 65", "Flat 2 30", "Bo - 5", "- 7" and "4\tDi\t4".
+const early_link = "eyJzaGVldCI6eyJ0aXRsZSI6Ik91ciBsaXN0IiwidW5pdCI6IiIsImxpbmVzIjoiQW5uLCAxNzAsIEYsIDY1XG5GbGF0IDIsIDMwXG5CbyAtLCA1XG4tLCA3XG40XHREaSwgNCJ9LCJyZWFjaGVzIjpbMjAsMzAsMTVdLCJwbGFjZXMiOjB9"
+
+test "a link from lines that are now refused opens as it did, and can be passed on" with test_tabs {
+  guests: List<Text> = ["-, 7", "4\tDi, 4", "Ann, 170, F, 65", "Bo -, 5", "Flat 2, 30"]
+  tab = open_tab("/#{early_link}")
+  expect guests_who_are(tab, "dancing") == guests
+
+  tab.click("Copy a link")
+  link = tab.copied() else panic("a link was copied")
+  friend = open_tab("/#" + (link.cut('#').1 else panic("it has a fragment")), browser: "friend")
+  expect guests_who_are(friend, "dancing") == guests
 }
 
 test "a link has a what-if's numbers, and keeps a decimal that it left unused" with test_tabs {

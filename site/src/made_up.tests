@@ -1,5 +1,5 @@
 // Generated lists, as a class could come by them: typed into the editor, and then played with.
-import ./guest_list { GuestList, Sheet }
+import ./guest_list { GuestList, Origin, Sheet }
 import ./numbers { Places }
 import ./ropes { Value }
 
@@ -19,6 +19,7 @@ pub table Piece   | text: Str {
   equals          | "="
   point           | "."
   minus           | "-"
+  dash            | " - "
   dollar          | "$"
   quote           | "\""
   backslash       | "\\"
@@ -36,16 +37,17 @@ pub data WhatIf { guest: u8, value: Value }
 
 fn spell(words: Words) -> Text { words.map(piece => Text(piece.text)).join("") }
 
-// The list that's left once each line that the editor refuses has been taken out.
-pub fn Typed.list(self) -> GuestList {
+// The list that's left once each line that's refused has been taken out.
+pub fn Typed.list(self, origin: Origin = :typed) -> GuestList {
   var sheet = Sheet { title: spell(@title), unit: spell(@unit) }
   for line in @lines {
     text = "{spell(line.name)} {numbers.write_plain(line.digits, line.places)}\n"
     longer = Sheet { ..sheet, lines: sheet.lines + text }
-    if guest_list.try_read(longer) is not none { sheet = longer }
+    if guest_list.try_read(longer, origin: origin) is not none { sheet = longer }
   }
 
-  guest_list.read(if sheet.lines.is_empty() { Sheet { ..sheet, lines: "0" } } else { sheet })
+  if sheet.lines.is_empty() { sheet.lines = "0" }
+  guest_list.read(sheet, origin: origin)
 }
 
 pub fn after(take list: GuestList, what_ifs: [WhatIf]) -> GuestList {
