@@ -27,7 +27,7 @@ test "lines that can't be read are named, and keep the doors shut" {
   tab.click("Enter your own")
   tab.type("Names and numbers", "Ann 170\nBo tall\nCy 1,75")
   expect tab.texts(css(".check p")) == [
-    "Line 2, “Bo tall”, doesn't end in a plain number.",
+    "Line 2, “Bo tall”, doesn't end in a plain number. End it with one, such as 170 or -1.5, or take the line out.",
     "Line 3, “Cy 1,75”, has an unclear comma. Use a point for decimals, a comma and a space after a name, and no comma in thousands.",
   ]
   expect tab.is_disabled("Open the doors")
@@ -101,12 +101,12 @@ test "each limit that a list breaks is explained" {
   expect text_of(tab, ".check") == "The club holds 200, and this list has 201."
   tab.type("Names and numbers", "Ann 1000000000000\nBo, 1, 2")
   expect tab.texts(css(".check p")) == [
-    "Line 1, “Ann 1000000000000”, has more than 12 digits, or more than 9 decimals.",
+    "Line 1, “Ann 1000000000000”, has more than 12 digits, or more than 9 decimals. Round it, or use another unit.",
     "Line 2, “Bo, 1, 2”, has more than one number. Keep just one name and one number on each line.",
   ]
   tab.type("Names and numbers", "Ann 0.5\nBo 100000000000")
   expect text_of(tab, ".check")
-    == "Line 2, “Bo 100000000000”, needs more than 12 digits, with as many decimals as the others have."
+    == "Line 2, “Bo 100000000000”, needs more than 12 digits, with as many decimals as the others have. Round those, or use a larger unit."
   expect tab.is_disabled("Open the doors")
 }
 
@@ -140,7 +140,8 @@ test "a saved list that's now refused isn't lost" {
   expect tab.has_text(css(".toasts"), "Your saved list has a line that can't be read.")
   tab.click("Edit your list")
   tab.click("Copy the saved list")
-  expect text_of(tab, ".check") == "Line 2, “Bo tall”, doesn't end in a plain number."
+  expect text_of(tab, ".check")
+    == "Line 2, “Bo tall”, doesn't end in a plain number. End it with one, such as 170 or -1.5, or take the line out."
 }
 
 test "a saved list with doubtful lines can be copied and mended" {
