@@ -12,16 +12,6 @@ looks unusual. Three rooms do this with three definitions, so a class can see wh
 
 It's written in Stet. Stet's pages are experimental, and this one has only been tried in Chromium.
 
-## Open questions for the owner
-
-1. **Should a list keep decimals that its numbers don't use?** Now 1.70 and 1.80 are read as 1.7 and
-   1.8, so a what-if can't try 1.75. A copy for the editor also drops a decimal that a what-if has
-   left unused, though a link keeps it. No number changes. The page could keep the zeros as they're
-   typed, or let a what-if add decimals.
-2. **Should the floor zoom in at closing time?** It keeps the round before's ropes in view, so that
-   they're seen to tighten. After one far guest, such as 1700 typed for 170, that leaves the
-   survivors in a sliver. The terraces do spread them out.
-
 ## Using it
 
 - Pick a made-up sample, or press **Enter your own** and type or paste one guest on each line.
@@ -32,7 +22,19 @@ It's written in Stet. Stet's pages are experimental, and this one has only been 
   doesn't alter the saved list, but a copied link and the CSV file have the numbers as they stand.
 
 A list has 1 to 200 guests. Its numbers can have 9 decimals, and 12 digits once they're all written
-with as many decimals. A line that can't be read is named, and never skipped or rounded.
+with as many decimals. A line that can't be read is named, and never skipped or rounded. Zeros at
+the end of a number's decimals are dropped.
+
+A typed what-if may have more decimals than the list. It's taken exactly if the whole list still
+fits those limits, and otherwise the page says which limit it passed, and changes nothing. Nobody
+else's number changes, though all are written with as many decimals. Putting everyone back gives the
+list as it was entered, with its own decimals.
+
+The floor closes in on the crowd. At each spotlight and at closing time, once things have stopped
+moving, the round's ropes and the guests still inside are all in view, and span at least a third of
+the number line. But the view is never narrower than four of the list's last decimal place. When the
+night is played or stepped forward, the ropes first move from their old places, and then the view
+follows. It holds still during a drag.
 
 One list is kept in your browser, and so is an unfinished edit. Empty the editor's box, and you can
 copy in the saved list or the one on the floor, with its title and unit. A link carries its list
