@@ -105,6 +105,13 @@ Reading a list:
   each one gets is only tested.
 - Giving a number more decimals never changes it, and taking decimals away is refused.
 
+A typed what-if:
+
+- The list that it makes has exactly that number for that guest, and the same names and numbers
+  otherwise. It keeps the entered list's decimals whenever they can hold it.
+- A number is turned down only if the list wouldn't fit with any count of decimals. Reading the
+  number from the field, and naming the limit, are only tested.
+
 The **compiler checks** that the page's code sends no request and draws no link, and that just two
 small functions can change its address. It also checks that only the editor saves anything. So a
 what-if or a link can't overwrite your list by itself.

@@ -1,6 +1,7 @@
 // What the page knows: the list, each room's policy, and which room and guest are being watched.
 import ./guest_list { GuestList }
 import ./night
+import ./numbers { Written }
 import ./rooms
 import ./ropes { Reach, Rule, Value }
 import ./samples { Sample }
@@ -19,14 +20,26 @@ pub live nights = night.in_every_room(@list, @reaches)
 pub live watched = @nights[Int(@room)]
 pub live depths = scene.depths(night.by_value(@entered))
 
-pub live moved_count =
-  @list.everyone().count(guest => @list.guests[guest] != @entered.guests[guest])
+pub live moved = @list.everyone().filter(guest => @list.billionths(guest) != @entered.billionths(guest))
 
 pub fn admit(list: GuestList) { (@entered, @list, @followed) = (list, list, none) }
 
 pub fn follow(guest: Int?) { @followed = guest }
 
+// The value is counted in the last decimal place that the list has now.
 pub fn move(guest: Int, value: Value) { @list.guests[guest].value = value }
+
+// Returns false, and changes nothing, if the list would need too many digits.
+pub fn try_number(guest: Int, number: Written) -> Bool {
+  @list = @list.with_number(guest, number, @entered.places) else return false
+  true
+}
+
+// Drops any decimals that only this guest's earlier number needed.
+pub fn settle(guest: Int) {
+  number = Written { digits: @list.guests[guest].value, places: @list.places }
+  if not try_number(guest, number) { panic("the list already holds that number") }
+}
 
 pub fn put_back() { @list = @entered }
 

@@ -44,7 +44,10 @@ pub fn pull(event: PointerEvent) {
 }
 
 pub fn release(event: PointerEvent) {
-  if @grip?.pointer == event.id { @grip = none }
+  held = @grip else return
+  if event.id != held.pointer { return }
+  @grip = none
+  club.settle(held.guest)
 }
 
 pub fn cancel() {
@@ -53,9 +56,10 @@ pub fn cancel() {
   @grip = none
 }
 
-// A second finger could choose another list, which the held guest isn't on.
+// A second finger could choose another list, which the held guest isn't on. And the grip is
+// counted in the list's last decimal place, which a typed what-if can change.
 task drop_with_the_list {
-  restart on club.entered
+  restart on club.entered, club.list.places
 
   @grip = none
 }

@@ -109,7 +109,7 @@ fn complaint(fault: Fault) -> Text {
     :misread(:not_a_number) =>
       "doesn't end in a plain number. End it with one, such as 170 or -1.5, or take the line out."
     :misread(:unclear_comma) => "has an unclear comma. Use a point for decimals, a comma and a space after a name, and no comma in thousands."
-    :misread(:too_long) => "has more than 12 digits, or more than {numbers.max_places} decimals. Round it, or use another unit."
+    :misread(:too_many_digits | :too_many_decimals) => "has more than 12 digits, or more than {numbers.max_places} decimals. Round it, or use another unit."
     :several_numbers => "has more than one number. Keep just one name and one number on each line."
     :number_not_set_off => "has more than one number. Give each guest a line, with one plain number. If a digit is part of the name, put a comma and a space after the name, as in “Flat 2, 30”."
     :loose_minus => "has a dash that could be a minus sign. Join it to the number, or take it out."

@@ -8,7 +8,7 @@ pub type Places = Int where 0 <= it <= max_places
 // 1.25 has the digits 125 and two places.
 pub data Written { digits: Value, places: Places }
 
-pub type Misread = not_a_number | unclear_comma | too_long
+pub type Misread = not_a_number | unclear_comma | too_many_decimals | too_many_digits
 
 // Reads a number such as 172, -0.5 or $1,200.
 pub fn read(text: Str) -> Written {
@@ -21,11 +21,10 @@ pub fn read(text: Str) -> Written {
   if not is_in_thousands(grouped) { fail Misread.unclear_comma }
 
   decimals = without_last_zeros(fraction)
-  size = "0{whole}{decimals}".to_int() else fail Misread.too_long
-  Written {
-    digits: Value.of(if is_negative { -size } else { size }) else fail Misread.too_long,
-    places: Places.of(decimals.size) else fail Misread.too_long,
-  }
+  places = Places.of(decimals.size) else fail Misread.too_many_decimals
+  size = "0{whole}{decimals}".to_int() else fail Misread.too_many_digits
+  digits = Value.of(if is_negative { -size } else { size }) else fail Misread.too_many_digits
+  Written { digits, places }
 }
 
 pub fn is_number(text: Str) -> Bool {
@@ -65,6 +64,36 @@ pub fn Written.in_places(self, places: Places) -> Value? {
 
   if places < @places { return none }
   Value.of(try Int(@digits).checked_mul(10.pow(places - @places)))
+}
+
+// The number as a count of the finest decimal place, which is the same however it's written.
+pub fn Written.billionths(self) -> i128 {
+  claim result == @digits * 10.power(max_places - @places)
+
+  i128(@digits) * billionths_in(@places)
+}
+
+table billionths_in(places: Places) -> i128 {
+  0 => 1_000_000_000
+  1 => 100_000_000
+  2 => 10_000_000
+  3 => 1_000_000
+  4 => 100_000
+  5 => 10_000
+  6 => 1_000
+  7 => 100
+  8 => 10
+  9 => 1
+}
+
+// The same number as a count of the given decimal place, unless that loses a digit or doesn't fit.
+pub fn from_billionths(billionths: i128, places: Places) -> Value? {
+  claim every value: Value {
+    (result == value) == (Written { digits: value, places }.billionths() == billionths)
+  }
+
+  if billionths % billionths_in(places) != 0 { return none }
+  Value.of(billionths / billionths_in(places))
 }
 
 // Writes 120050 with two places as 1,200.50.

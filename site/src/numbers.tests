@@ -16,7 +16,8 @@ test "a comma that may be a decimal point is refused" {
 }
 
 test "a number is refused rather than rounded" {
-  expect read(each("1000000000000", "0.0000000001", "9".repeat(30))) fails Misread.too_long
+  expect read(each("1000000000000", "9".repeat(30), "1000.000000001")) fails Misread.too_many_digits
+  expect read(each("0.0000000001", "1.{"1".repeat(30)}")) fails Misread.too_many_decimals
 }
 
 expect write(120_050, 2) == "1,200.50"

@@ -2,7 +2,7 @@
 import widgets/toasts
 import ./club
 import ./comparison
-import ./numbers
+import ./numbers { Misread }
 import ./rooms
 
 pub view WhatIf() {
@@ -19,9 +19,9 @@ pub view WhatIf() {
     } else {
       <p class="hint">"Or drag anyone along the floor, and watch the ropes chase them."</p>
     }
-    if club.moved_count > 0 {
+    if not club.moved.is_empty() {
       <button class="put-back" on.click={club.put_back()}>
-        "Put back {club.moved_count.with_noun("guest", "guests")}"
+        "Put back {club.moved.size.with_noun("guest", "guests")}"
       </button>
     }
   </section>
@@ -38,7 +38,9 @@ view Trial(guest: Int) {
       on.change={try_number(guest, value)}
     />
   </label>
-  if @tried != @real { <p class="hint real">"Really {club.list.amount(@real)}"</p> }
+  if club.moved.has(guest) {
+    <p class="hint real">"Really {club.entered.amount(@real)}"</p>
+  }
   <ul class="fates">
     for night in club.nights key night.rule().name {
       <li data-room={night.rule().name}>
@@ -49,14 +51,19 @@ view Trial(guest: Int) {
 }
 
 fn try_number(guest: Int, text: Str) {
-  number = numbers.read(text.trim()) catch _ { return refuse(guest) }
-  club.move(guest, number.in_places(club.list.places) else return refuse(guest))
+  number = numbers.read(text.trim()) catch misread { return refuse(guest, misread) }
+  if not club.try_number(guest, number) { refuse(guest, :too_many_digits) }
 }
 
-fn refuse(guest: Int) {
-  example = numbers.write_plain(club.entered.guests[guest].value, club.list.places)
-  toasts.show(
-    "Try a number like {example}, with no more decimals and at most 12 digits.",
-    kind: :warning,
-  )
+fn refuse(guest: Int, reason: Misread) {
+  example = numbers.write_plain(club.entered.guests[guest].value, club.entered.places)
+  message = match reason {
+    :not_a_number | :unclear_comma => "Try a number like {example}, with a point for any decimals."
+    :too_many_decimals =>
+      "That number has more than {numbers.max_places} decimals. Try a rounder one."
+    :too_many_digits =>
+      "With that number, the list would need more than 12 digits. Try a shorter one."
+  }
+
+  toasts.show(message, kind: :warning)
 }

@@ -1,16 +1,16 @@
 import test_tabs { BrowserTab, css, open_tab, wait }
-import ./helpers { guests_who_are, open_list, open_results, text_of }
+import ./helpers { enter, guests_who_are, open_list, open_results, text_of }
 
 with test_tabs
 
 const milo = ".guest[data-guest='12']"
 
 // Presses on Milo, and pulls him to the given tick of the number line without letting go.
-fn pull_milo_to(tab: BrowserTab, tick: Str) {
+fn pull_milo_to(tab: BrowserTab, tick: Str, from: Str = "120") {
   wait(2s)
   (x, y) = middle_of(tab, css("{milo} .handle"))
   distance = middle_of(tab, css(".tick text", text: tick)).0
-    - middle_of(tab, css(".tick text", text: "120")).0
+    - middle_of(tab, css(".tick text", text: from)).0
   tab.point_at(css(".floor"), x, y)
   tab.pointer_down()
   tab.point_at(css(".floor"), x + distance, y)
@@ -73,7 +73,7 @@ test "a number can be tried from the keyboard, and the saved list is left alone"
   tab.press("enter")
   expect text_of(tab, ".fates b") == "Stayed | Out in round 1 | Stayed"
 
-  for mistake in ["1.55", "far", ""] {
+  for mistake in ["1,55", "far", ""] {
     tab.type("What if", mistake)
     tab.press("enter")
     expect tab.has_text(css(".toasts"), "Try a number like 1.4,")
@@ -112,4 +112,139 @@ test "the table and a copy for the editor have a what-if's number" {
   tab.click("Enter your own")
   tab.click("Copy the list on the floor")
   expect text_of(tab, ".check") == "25 guests, from 5 to 500 min."
+}
+
+const five_guests = "Ada 1\nBen 2\nCleo 3\nDev 4\nElif 5"
+
+fn what_if(tab: BrowserTab, name: Str, number: Str) {
+  tab.type("Follow a guest", name)
+  tab.type("What if", number)
+  tab.press("enter")
+}
+
+// The numbers in the table, from the lowest to the highest.
+fn table_values(tab: BrowserTab) -> List<Text> {
+  tab.texts(css(".ledger td:nth-child(2)")).sorted()
+}
+
+test "6 stays on the rope, and 6.01 leaves" {
+  tab = open_list(five_guests)
+  enter(tab, "median")
+  what_if(tab, "Elif", "6")
+  expect text_of(tab, ".plaque") == "0 | 6"
+  expect guests_who_are(tab, "on_rope") == ["Elif, 6"]
+  expect text_of(tab, ".fates b") == "Stayed | Stayed | Stayed"
+
+  what_if(tab, "Elif", "6.01")
+  expect text_of(tab, ".fates b") == "Stayed | Out in round 1 | Stayed"
+  expect guests_who_are(tab, "spotted") == ["Elif, 6.01"]
+  tab.click("Skip to closing time")
+  expect text_of(tab, ".plaque") == "−0.50 | 5.50"
+  expect text_of(tab, ".real") == "Really 5"
+  expect table_values(tab) == ["1.00", "2.00", "3.00", "4.00", "6.01"]
+
+  // Ada is written with more decimals, but she hasn't been moved.
+  tab.type("Follow a guest", "Ada")
+  expect tab.count(css(".real")) == 0
+  tab.click("Put back 1 guest")
+  expect table_values(tab) == ["1", "2", "3", "4", "5"]
+}
+
+test "a finer number reaches a link, the download and the editor, but not the saved list" {
+  tab = open_list(five_guests)
+  saved = tab.stored(:local, "own-list") else panic("the list was saved")
+  what_if(tab, "Elif", "6.01")
+
+  tab.click("Copy a link")
+  link = tab.copied() else panic("a link was copied")
+  friend = open_tab("/#" + (link.cut('#').1 else panic("it has a fragment")), browser: "friend")
+  expect table_values(friend) == ["1.00", "2.00", "3.00", "4.00", "6.01"]
+
+  tab.click("Download as CSV")
+  expect tab.downloads()[0].text().lines()[5] == "Elif,6.01,Stayed,Out in round 1,Stayed"
+
+  tab.click("Edit your list")
+  tab.type("Names and numbers", "")
+  tab.click("Copy the list on the floor")
+  expect tab.value("Names and numbers") == "Ada, 1.00\nBen, 2.00\nCleo, 3.00\nDev, 4.00\nElif, 6.01"
+  expect tab.stored(:local, "own-list") == saved
+}
+
+test "a number that passes a limit is refused for that limit, and changes nothing" {
+  (lines, number, limit) = each(
+    ("Ada 1\nBen 999999999999", "1.5", "more than 12 digits"),
+    (five_guests, "1000000000000", "more than 12 digits"),
+    (five_guests, "1.0000000001", "more than 9 decimals"),
+  )
+  tab = open_list(lines)
+  before = table_values(tab)
+  what_if(tab, "Ada", number)
+  expect tab.has_text(css(".toasts"), limit)
+  expect tab.value("What if") == "1" and table_values(tab) == before
+  expect tab.count(css(".put-back")) == 0
+}
+
+test "decimals last only while a what-if needs them" {
+  tab = open_list("Ann 1.70\nBo 1.80")
+  expect table_values(tab) == ["1.7", "1.8"]
+  what_if(tab, "Ann", "1.75")
+  what_if(tab, "Bo", "1.000000001")
+  expect table_values(tab) == ["1.000000001", "1.750000000"]
+  what_if(tab, "Bo", "5000")
+  expect table_values(tab) == ["1.75", "5,000.00"]
+  tab.click("Put back 2 guests")
+  expect table_values(tab) == ["1.7", "1.8"]
+}
+
+test "a guest whose digits are the same as before has still been moved" {
+  tab = open_list(five_guests)
+  what_if(tab, "Elif", "0.5")
+  expect text_of(tab, ".real") == "Really 5" and tab.is_visible("Put back 1 guest")
+  what_if(tab, "Elif", "5")
+  expect table_values(tab) == ["1", "2", "3", "4", "5"] and tab.count(css(".put-back")) == 0
+}
+
+test "a drag goes by the number line after a finer what-if too" {
+  tab = open_tab("/")
+  what_if(tab, "Ada", "20.5")
+  pull_milo_to(tab, "40.0", from: "120.0")
+  tab.pointer_up()
+  expect tab.value("What if") == "40.0"
+  expect tab.is_visible("Put back 2 guests")
+}
+
+test "dragging a finer number to a whole one gives the list its own decimals again" {
+  tab = open_tab("/")
+  what_if(tab, "Milo", "120.1")
+  pull_milo_to(tab, "40.0", from: "120.0")
+  expect tab.value("What if") == "40.1"
+
+  // A tenth of a minute is about half a pixel.
+  wait(1s)
+  (x, y) = middle_of(tab, css("{milo} .handle"))
+  tab.point_at(css(".floor"), x - 0.5, y)
+  expect tab.value("What if") == "40.0"
+  tab.pointer_up()
+  expect tab.value("What if") == "40"
+}
+
+test "a what-if that's still being typed is taken before a drag begins" {
+  tab = open_tab("/")
+  tab.type("Follow a guest", "Milo")
+  tab.type("What if", "120.25")
+  pull_milo_to(tab, "40")
+  expect tab.value("What if").to_float()?.round() == 40.0
+  tab.press("escape")
+  expect tab.value("What if") == "120.25"
+}
+
+test "a finer number that's typed during a drag ends the drag" {
+  tab = open_tab("/")
+  pull_milo_to(tab, "40")
+  tab.type("What if", "40.25")
+  tab.press("enter")
+  tab.point_at(css(".floor"), 100.0, 200.0)
+  tab.press("escape")
+  tab.pointer_up()
+  expect tab.value("What if") == "40.25"
 }
