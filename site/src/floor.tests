@@ -1,5 +1,5 @@
-import test_tabs { BrowserTab, css, open_tab }
-import ./helpers { enter }
+import test_tabs { BrowserTab, css, open_tab, wait }
+import ./helpers { enter, guests_who_are, open_list, text_of }
 
 with test_tabs
 
@@ -30,4 +30,67 @@ test "the ropes and the lit tiles stand at their values on the number line" {
     carpet + F64(tiles_across) * styled(tab, ".carpet", "scale"),
   ]
   expect places.map(x => value_at(tab, x).to_fixed(1)) == ["1.0", "43.0", "1.0", "43.0"]
+}
+
+const one_typo =
+  "Ada 160\nBen 162\nCleo 164\nDev 166\nElif 168\nFinn 170\nGus 172\nHana 174\nIvo 176\nJuno 1700"
+
+// The values at the two edges of the floor, going by its first and last ticks.
+fn in_view(tab: BrowserTab) -> (F64, F64) {
+  (first, last) =
+    (tick_at(tab, ":nth-child(1 of .tick)"), tick_at(tab, ":nth-last-child(1 of .tick)"))
+  per_pixel = (last.0 - first.0) / (last.1 - first.1)
+  box = tab.attribute(css(".floor"), "viewBox") else panic("the floor has a size")
+  width = box.words().list()[2].to_float() else panic("it's a number")
+  (first.0 - first.1 * per_pixel, first.0 + (width - first.1) * per_pixel)
+}
+
+// A tick's value, and where it's drawn.
+fn tick_at(tab: BrowserTab, which: Str) -> (F64, F64) {
+  selector = ".floor > {which}"
+  value = tab.attribute(css(selector), "data-value")?.to_float() else panic("a tick has a value")
+  (value, styled(tab, selector, "translate"))
+}
+
+fn expect_close_view(tab: BrowserTab, low: F64, high: F64) {
+  (left, right) = in_view(tab)
+  expect left < low and high < right and right - left <= 3.0 * (high - low)
+}
+
+test "at closing time, the floor has closed in on the survivors" {
+  tab = open_list(one_typo)
+  tab.resize(each(360, 1280), 740)
+  tab.click("Skip to closing time")
+  wait(2s)
+  expect text_of(tab, ".plaque") == "157.05 | 178.95"
+  expect_close_view(tab, 157.05, 178.95)
+}
+
+test "the next guest is plainly beyond a rope, however the spotlight was reached" {
+  set_time_limit(120s)
+  tab = open_list("{one_typo}\nKofi 210")
+  tab.resize(each(360, 1280), 740)
+  for button in each(
+    "Step forward, Step forward",
+    "Start the night",
+    "Skip to closing time, Step back, Step back",
+  ).split_text(", ") {
+    tab.click(button)
+  }
+
+  wait(if tab.is_visible("Pause") { 3.3s } else { 1.3s })
+
+  expect text_of(tab, ".plaque") == "143.70 | 200.70"
+  expect guests_who_are(tab, "spotted") == ["Kofi, 210"]
+  expect_close_view(tab, 143.7, 210.0)
+}
+
+test "the other rooms close in too" {
+  tab = open_list(one_typo)
+  tab.click("Skip to closing time")
+  (room, low, high) = each(("median", 156.0, 180.0), ("quartiles", 148.0, 188.0))
+  enter(tab, room)
+  wait(2s)
+  expect text_of(tab, ".plaque") == "{low.to_fixed(0)} | {high.to_fixed(0)}"
+  expect_close_view(tab, low, high)
 }

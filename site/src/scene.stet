@@ -21,6 +21,10 @@ const queue_start = 132.0
 const bouncer_post = 76.0
 const most_featured = 6
 
+// How much of the floor's width the crowd and its ropes should have, which is a little over a
+// third.
+const least_share = 0.35
+
 pub data Person { key guest: Int, x: F64, y: F64, standing: Standing }
 
 pub data Rope { x: F64, label: Text, plaque_x: F64, plaque_width: F64 }
@@ -63,13 +67,28 @@ pub fn Scene.new(night: Night, beat: Beat, axis: Axis, depths: [F64], width: F64
 
 // The view closes in as guests leave, and then holds still while the ropes move. So it has to take
 // in the ropes both before and after they do.
-pub fn camera(night: Night, beat: Beat, width: F64) -> Axis {
+pub fn wide_view(night: Night, beat: Beat, width: F64) -> Axis {
   round = beat.rounds_done()
-  (before, after) = (readings.of(night.ropes(max(round - 1, 0))), readings.of(night.ropes(round)))
-  crowd = night.evening.rounds[round].crowd.map(value => F64(value))
-  right = width - lean
-  Axis.showing(crowd + [before.low, before.high, after.low, after.high], 8.0, right)
+  before = readings.of(night.ropes(max(round - 1, 0)))
+  (low, high) = extent(night, round)
+  view_of([low, high, before.low, before.high], width)
 }
+
+// The view once the ropes have moved. It closes in again if they've left everyone in a sliver.
+pub fn camera(night: Night, beat: Beat, width: F64) -> Axis {
+  wide = wide_view(night, beat, width)
+  if beat.phase == :door { return wide }
+  (low, high) = extent(night, beat.round)
+  if wide.x(high) - wide.x(low) >= least_share * width { wide } else { view_of([low, high], width) }
+}
+
+// The lowest and the highest of a round's ropes and its crowd.
+fn extent(night: Night, round: Int) -> (F64, F64) {
+  (crowd, ropes) = (night.evening.rounds[round].crowd, readings.of(night.ropes(round)))
+  (min(F64(crowd[0]), ropes.low), max(F64(crowd[crowd.size - 1]), ropes.high))
+}
+
+fn view_of(values: [F64], width: F64) -> Axis { Axis.showing(values, 8.0, width - lean) }
 
 // Each plaque hangs toward its own side where it can, so that two close ropes can both be read.
 fn place_ropes(night: Night, beat: Beat, axis: Axis, width: F64) -> (Rope, Rope) {

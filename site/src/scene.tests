@@ -38,23 +38,65 @@ test "a guest who is a hair inside a rope is drawn at it, but isn't said to be o
 fn expect_true_scenes(played: Night, blur: F64) {
   for step in 0..=played.last_step() {
     beat = played.beat(step)
-    axis = camera(played, beat, 420.0)
-    shown = Scene(played, beat, axis, depths(by_value(played.list)), 420.0)
-    expect shown.people.map(person => person.guest).sorted() == played.list.everyone()
-    expect shown.people.count(person => person.y == pavement) == played.roll_call(beat).outside.size
-
-    for person in shown.people {
-      expect 0.0 < person.x < 420.0
-      x = person.x - slant * (floor_front - person.y)
-      past_rope = max(shown.low.x - x, x - shown.high.x)
-      match person.standing {
-        :dancing => expect past_rope < blur
-        :on_rope => expect past_rope.abs() < 1e-6 + blur
-        :spotted => expect past_rope > -blur
-        :outside => expect person.y == pavement
-      }
+    for width in [420.0, 880.0] {
+      expect_true_scene(played, beat, wide_view(played, beat, width), width, blur)
+      expect_true_scene(played, beat, camera(played, beat, width), width, blur)
+      if beat.phase != :door { expect_crowd_fills_view(played, beat, width) }
     }
   }
+}
+
+fn expect_true_scene(played: Night, beat: Beat, axis: Axis, width: F64, blur: F64) {
+  shown = Scene(played, beat, axis, depths(by_value(played.list)), width)
+  expect shown.people.map(person => person.guest).sorted() == played.list.everyone()
+  expect shown.people.count(person => person.y == pavement) == played.roll_call(beat).outside.size
+  expect 0.0 < shown.low.x <= shown.high.x < width - lean
+
+  for person in shown.people {
+    expect 0.0 < person.x < width
+    x = person.x - slant * (floor_front - person.y)
+    past_rope = max(shown.low.x - x, x - shown.high.x)
+    match person.standing {
+      :dancing => expect past_rope < blur
+      :on_rope => expect past_rope.abs() < 1e-6 + blur
+      :spotted => expect past_rope > -blur
+      :outside => expect person.y == pavement
+    }
+  }
+}
+
+// The number line is drawn right across the floor, which is wider than the axis.
+fn expect_crowd_fills_view(played: Night, beat: Beat, width: F64) {
+  axis = camera(played, beat, width)
+  shown = Scene(played, beat, axis, depths(by_value(played.list)), width)
+  var left = shown.low.x, right = shown.high.x
+  for person in shown.people {
+    if person.standing == :outside { continue }
+    x = person.x - slant * (floor_front - person.y)
+    (left, right) = (min(left, x), max(right, x))
+  }
+
+  is_narrowest = (axis.high - axis.low - 4.0).abs() < 0.001
+  expect right - left >= width / 3.0 or is_narrowest
+}
+
+test "however far out some guests were, those who are left fill a third of the view" (
+  first: u8,
+  crowd: List<u8>,
+  far: List<(i8, u8)>,
+  policy: Policy,
+) {
+  near = ([first] + crowd[..min(crowd.size, 20)]).map(number => "{number}")
+  typos = far[..min(far.size, 4)].map(((digits, zeros)) => "{Int(digits) * 10.pow(zeros % 5)}")
+  list = guest_list.read(Sheet { lines: (near + typos).join("\n") })
+  expect_true_scenes(Night(list, policy), 0.0)
+}
+
+test "a crowd that's all alike keeps the narrowest view" {
+  list = guest_list.read(Sheet { lines: "170\n".repeat(9) + "1700" })
+  played = Night(list, Policy { rule: :mean, reach: 20 })
+  axis = camera(played, played.beat(played.last_step()), 880.0)
+  expect (axis.low, axis.high) == (168.0, 172.0)
 }
 
 test "the queue on the street is in the order that they left" {
