@@ -4,6 +4,9 @@ import ./night { Beat, Night }
 
 const beat_length = 2s
 
+// This matches the glide of `.closing-in` in floor.css.
+const rope_glide = 600ms
+
 // Closing time is more than the last step: it stays the end when another room or another policy
 // makes the night longer.
 type Time = step(Int) | closing
@@ -36,7 +39,17 @@ pub fn beat_in(night: Night) -> Beat {
   night.beat(if @is_over { night.last_step() } else { @step })
 }
 
+// After one step forward, the view waits while the ropes move from their old places.
+pub live is_view_waiting = wait_for_ropes.running
+
+action wait_for_ropes() {
+  restart if running
+
+  await sleep(rope_glide)
+}
+
 fn move_to(step: Int) {
+  if step == @step + 1 { wait_for_ropes() } else { wait_for_ropes.stop() }
   @time = if step >= club.watched.last_step() { :closing } else { :step(max(step, 0)) }
 }
 

@@ -20,7 +20,9 @@ const slop = 4.0
 
 var grip: Grip? = none
 
-pub live held_axis: Axis? = if @grip is some(grip) and grip.is_moving { grip.axis } else { none }
+// It's held from the press onward, or a view that was about to close in would do so and jump back.
+pub live held_axis: Axis? = @grip?.axis
+pub live is_dragging = @grip?.is_moving == true
 
 pub fn grab(guest: Int, event: PointerEvent, axis: Axis) {
   if event.button != 0 or @grip is not none { return }

@@ -41,6 +41,10 @@ text { font-size: 12.5px; text-anchor: middle }
 /* What belongs to a new beat waits for the gliding to end. */
 @keyframes appear { from, 60% { opacity: 0 } }
 
+/* When the view closes in after the ropes have moved, the two glides have to fit in one beat. */
+.closing-in :is(.walker, .rope, .middle, .tick, .carpet) { transition-duration: 0.6s }
+.closing-in .tick { animation-duration: 0.7s }
+
 /* A drag can't wait for it. */
 .dragging :is(.walker, .rope, .middle, .carpet) { transition-duration: 0.08s }
 .dragging :is(.tag, .spotlight) { animation-duration: 0s }

@@ -9,7 +9,9 @@ import ./screen
 
 pub view Floor() {
   live width = screen.drawing_width
-  live axis = drag.held_axis else scene.camera(club.watched, clock.beat, @width)
+  live wide = scene.wide_view(club.watched, clock.beat, @width)
+  live settled = scene.camera(club.watched, clock.beat, @width)
+  live axis = drag.held_axis else if clock.is_view_waiting { @wide } else { @settled }
   live shown = Scene(club.watched, clock.beat, @axis, club.depths, @width)
 
   <svg
@@ -17,7 +19,8 @@ pub view Floor() {
     viewBox="0 0 {@width} {scene.height}"
     role="img"
     aria-label="The dance floor"
-    class.dragging={drag.held_axis is not none}
+    class.closing-in={@settled != @wide}
+    class.dragging={drag.is_dragging}
     on.pointermove={drag.pull(event)}
     on.pointerup={drag.release(event)}
     on.pointercancel={drag.cancel()}

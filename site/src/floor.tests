@@ -94,3 +94,41 @@ test "the other rooms close in too" {
   expect text_of(tab, ".plaque") == "{low.to_fixed(0)} | {high.to_fixed(0)}"
   expect_close_view(tab, low, high)
 }
+
+test "the ropes move from their old places before the view closes in" {
+  tab = open_list(one_typo)
+  is_played = each(true, false)
+  tab.click(if is_played { "Start the night" } else { "Step forward" })
+  wait(1.5s)
+  (at_door, old_rope) = (in_view(tab), styled(tab, ".rope.high", "translate"))
+  expect text_of(tab, ".plaque") == "−647.78 | 1,290.18"
+  expect at_door.0 < -647.78 and 1290.18 < at_door.1
+
+  if is_played { wait(600ms) } else { tab.click("Step forward") }
+  expect text_of(tab, ".plaque") == "157.05 | 178.95"
+  expect in_view(tab) == at_door and styled(tab, ".rope.high", "translate") < old_rope - 300.0
+
+  wait(700ms)
+  expect_close_view(tab, 157.05, 178.95)
+}
+
+test "the view holds still from a press to the end of the drag, and then closes in" {
+  tab = open_list(one_typo)
+  tab.click("Step forward")
+  wait(2s)
+  at_door = in_view(tab)
+  tab.click("Step forward")
+  tab.point_at(css(".guest[data-guest='4'] .handle"), 10.0, 10.0)
+  tab.pointer_down()
+  wait(2s)
+  expect in_view(tab) == at_door
+
+  tab.point_at(css(".floor"), 700.0, 230.0)
+  wait(2s)
+  expect in_view(tab) == at_door and tab.is_visible("Put back 1 guest")
+
+  tab.press("escape")
+  tab.pointer_up()
+  wait(2s)
+  expect_close_view(tab, 157.05, 178.95)
+}
