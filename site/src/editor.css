@@ -5,3 +5,4 @@ textarea { height: min(16rem, 32vh); max-height: none; field-sizing: fixed; font
 .check { min-height: 2.6rem }
 .check.refused p { color: #ff9d9d }
 .check p { margin: 0; color: var(--muted-foreground); overflow-wrap: anywhere }
+.check p + p { margin-top: 0.4rem }

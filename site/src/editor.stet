@@ -114,6 +114,6 @@ fn complaint(fault: Fault) -> Text {
     :number_not_set_off => "has more than one number. Give each guest a line, with one plain number. If a digit is part of the name, put a comma and a space after the name, as in “Flat 2, 30”."
     :loose_minus => "has a dash that could be a minus sign. Join it to the number, or take it out."
     :empty_cell => "ends in an empty cell. Fill that in, or take out the tab before it."
-    :too_long_for_list => "needs more than 12 digits, with as many decimals as the others have. Round those, or use a larger unit."
+    :too_long_for_list => "needs more than 12 digits, with as many decimals as the others have. Round those to fewer decimals."
   }
 }

@@ -106,7 +106,7 @@ test "each limit that a list breaks is explained" {
   ]
   tab.type("Names and numbers", "Ann 0.5\nBo 100000000000")
   expect text_of(tab, ".check")
-    == "Line 2, “Bo 100000000000”, needs more than 12 digits, with as many decimals as the others have. Round those, or use a larger unit."
+    == "Line 2, “Bo 100000000000”, needs more than 12 digits, with as many decimals as the others have. Round those to fewer decimals."
   expect tab.is_disabled("Open the doors")
 }
 
