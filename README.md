@@ -110,7 +110,7 @@ A typed what-if:
 - The list that it makes has exactly that number for that guest, and the same names and numbers
   otherwise. It keeps the entered list's decimals whenever they can hold it.
 - A number is turned down only if the list wouldn't fit with any count of decimals. Reading the
-  number from the field, and naming the limit, are only tested.
+  number from the field, naming the limit, and putting everyone back are only tested.
 
 The **compiler checks** that the page's code sends no request and draws no link, and that just two
 small functions can change its address. It also checks that only the editor saves anything. So a
@@ -139,6 +139,8 @@ These are only **tested**:
   stepped through on the page, and its guests and counts are compared with the floating-point version.
 - That each guest is drawn on the right side of the ropes. Drawings use floating point, so with very
   long numbers that's tested to a twentieth of a pixel.
+- That the crowd and its ropes fill a third of the view, on generated lists at both widths, and that
+  the view waits for the ropes and for a drag.
 - Playback, dragging, and fitting a phone. Nothing tests the animations, or a real screen reader.
 
 ## Choices that the brief left open
@@ -149,6 +151,8 @@ These are only **tested**:
 - A figure is printed with two more decimals than the list has, unless it's exact with fewer. A half
   is rounded away from zero.
 - A printed rope is rounded inward if it would otherwise seem to admit a value that it shuts out.
+- A what-if's extra decimals last only while some guest's number needs them. Until then, a drag moves
+  in that finer place too.
 - When the room that you're watching closes, its neighbors skip to their own ends.
 
 ## The code
