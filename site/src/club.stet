@@ -20,7 +20,8 @@ pub live nights = night.in_every_room(@list, @reaches)
 pub live watched = @nights[Int(@room)]
 pub live depths = scene.depths(night.by_value(@entered))
 
-pub live moved = @list.everyone().filter(guest => @list.billionths(guest) != @entered.billionths(guest))
+pub live moved =
+  @list.everyone().filter(guest => @list.billionths(guest) != @entered.billionths(guest))
 
 pub fn admit(list: GuestList) { (@entered, @list, @followed) = (list, list, none) }
 
