@@ -14,7 +14,8 @@ It's written in Stet. Stet's pages are experimental, and this one has only been 
 
 ## Using it
 
-- Pick a made-up sample, or press **Enter your own** and type or paste one guest on each line.
+- Pick a made-up sample, or press **Enter your own**. Type or paste a list, with one guest on each
+  line, or a whole survey sheet.
 - Play the night or step through it, and look into the other rooms as it goes. A slider sets each
   room's multiple, from 1 to 5.
 - At closing time the three evenings unfold into terraces, above a table of every guest's fate.
@@ -36,9 +37,13 @@ the number line. But the view is never narrower than four of the list's last dec
 night is played or stepped forward, the ropes first move from their old places, and then the view
 follows. It holds still during a drag.
 
-One list is kept in your browser, and so is an unfinished edit. Empty the editor's box, and you can
-copy in the saved list or the one on the floor, with its title and unit. A link carries its list
-after the `#`, which isn't sent to the server.
+The terraces name every leaver of a round that has six or fewer. A larger round names those who fit
+on one line, and says how many are unnamed. No name covers a guest or other text, and one is cut
+short only if it's wider than the drawing. Arrows mark a slab that runs off the edge.
+
+One list or survey is kept in your browser, and so is an unfinished edit. Empty the editor's box, and
+you can copy in the saved list or the one on the floor, with its title and unit. A link carries its
+list after the `#`, which isn't sent to the server.
 
     stet run --watch                    # serves it on this computer, with Node 22.15 or later
     stet prove --thorough
@@ -67,6 +72,39 @@ with 7, `Ann - 5` is positive, and `Ann, 5 ft, 10` is "Ann, 5 ft" with 10.
 
 A saved list that these rules refuse is kept, and the page asks you to mend it. A link opens with the
 names and numbers that it was made with, even if those lines would be refused in the editor.
+
+## Survey sheets
+
+**Cells.** The first line that isn't blank has the headings. Tabs divide cells if that line has one,
+and otherwise commas do. A cell that begins with a double quote runs to its closing quote, and may
+hold dividers, doubled quotes and line breaks. A line break becomes a space, and cells are trimmed.
+Rows with nothing in them are ignored, and a short row ends in empty cells. A row with more cells
+than headings, or a badly closed quote, refuses the sheet, by the line where that row starts. A
+sheet has 1 to 200 rows, and up to 30 columns.
+
+**Names.** You pick the column of names, or none. At first it's the first heading that contains
+"name", in any case. A nameless fifth row is "Guest 5" in every question. Rows that share a name are
+different people.
+
+**Questions.** A heading gives a title and, in final round brackets, a unit. An empty title is
+"Column 3". An answer is a number as a list has it, perhaps followed by that unit, in any case, with
+or without a space. Nothing else is converted or guessed. Every column with an answer, other than
+the names, is offered as a question, ticked at first. Each has its own decimals, and one whose
+answers don't fit together in 12 digits can't be ticked. The doors need a ticked question.
+
+**On the floor.** The first ticked question opens, also after a reload. Switching questions starts
+the night over and drops what-ifs. It keeps the room, the multiples and, if they answered, the
+followed guest. Someone without an answer *didn't come in*. They're neither inside nor outside, set
+no ropes, and are listed with what they wrote.
+
+**Average at everything.** With two or more questions, the results have a table of each person's
+fate in each question, in the watched room. It follows the multiples and any what-if. Three groups
+are counted and named: those who stayed in every question, those shown the door at least once, and
+the rest.
+
+**Sharing.** The CSV file has every row, in the sheet's order, for the question on the floor. A
+link, or a copy of the floor for the editor, is an ordinary list of that question's guests. It has
+no other column, and nobody who didn't come in.
 
 ## The rules that it keeps
 
