@@ -27,10 +27,11 @@ pub fn read(text: Str) -> Written {
   Written { digits, places }
 }
 
-pub fn is_number(text: Str) -> Bool {
-  _ = read(text) catch _ { return false }
-  true
+pub fn try_read(text: Str) -> Written? {
+  read(text) catch _ { return none }
 }
+
+pub fn is_number(text: Str) -> Bool { try_read(text) is not none }
 
 fn without_symbol(text: Str) -> Str {
   for currency in ["$", "€", "£"] {
