@@ -29,3 +29,16 @@ pub fn open_list(lines: Str) -> BrowserTab {
   tab.click("Open the doors")
   tab
 }
+
+pub const class_sheet = """
+  Timestamp,Your name,Height (cm),Commute (min),Email
+  9:01,Ada,160,10,ada@example.org
+  9:01,Ben,162 cm,12,ben@example.org
+  9:02,"Lee, Cleo",164CM,,cleo@example.org
+  9:02,Dev,166,14,dev@example.org
+  9:03,,168,16.5,
+  9:03,Finn,1.7 m,18,finn@example.org
+  9:04,Gus,170,95 min,gus@example.org
+  9:04,Hana,"1,700",20,hana@example.org
+  9:05,Ivo,,idk
+  """

@@ -1,0 +1,74 @@
+// Which of a sheet's columns has the names, and which are offered as questions.
+import json { Json }
+import unicode
+import ./grid { Grid }
+import ./question { Heading, Question, Reply }
+
+// What was picked in the editor, and under which headings. Columns are counted from 0.
+pub data Picks { headings: List<Text> = [], names: Int? = none, unticked: List<Int> = [] }
+pub Picks is Json
+
+// A pick lasts while its column keeps its heading. So one heading can be mended without losing the
+// other picks, and another sheet starts afresh.
+fn Picks.under(self, headings: [Text]) -> Picks {
+  kept = List
+    .filled_by(headings.size, column => column)
+    .filter(column => @headings.get(column) == headings[column])
+  suggested = headings.find_where(heading => unicode.lower(heading).contains("name"))
+
+  // Picking no names turns down the suggested column, so it lasts as long as that one does.
+  is_names_kept = (@names else suggested) is some(column) and kept.has(column)
+  Picks {
+    headings,
+    names: if is_names_kept { @names } else { suggested },
+    unticked: kept.filter(column => @unticked.has(column)),
+  }
+}
+
+pub fn Picks.with_tick(self, column: Int, is_ticked: Bool) -> Picks {
+  others = @unticked.filter(other => other != column)
+  Picks { ..self, unticked: if is_ticked { others } else { others + [column] } }
+}
+
+// A column that has an answer. It has no question if its answers don't fit together.
+pub data Offer { key column: Int, heading: Heading, answers: Int, question: Question? }
+
+pub data Survey { picks: Picks, rows: Int, offers: List<Offer> }
+
+pub fn Survey.new(grid: Grid, picked: Picks) -> Survey {
+  picks = picked.under(grid.headings)
+  names = List.filled_by(grid.rows.size, row => name_in(grid, row, picks.names))
+
+  var offers = List<Offer>()
+  for column, cell in grid.headings {
+    if column == picks.names { continue }
+    heading = Heading(cell, column)
+    replies = List.filled_by(grid.rows.size, row => {
+      wrote = grid.rows[row][column]
+      Reply { name: names[row], wrote, answer: heading.answer(wrote) }
+    })
+
+    answers = replies.count(reply => reply.answer is not none)
+    if answers == 0 { continue }
+    offers.push(Offer { column, heading, answers, question: question.ask(heading, replies) })
+  }
+
+  Survey { picks, rows: grid.rows.size, offers }
+}
+
+fn name_in(grid: Grid, row: Int, names: Int?) -> Text {
+  if names is some(column) and not grid.rows[row][column].is_empty() {
+    return grid.rows[row][column]
+  }
+
+  "Guest {row + 1}"
+}
+
+pub fn Survey.is_ticked(self, offer: Offer) -> Bool {
+  offer.question is not none and not @picks.unticked.has(offer.column)
+}
+
+// The ticked questions, in the sheet's order.
+pub fn Survey.questions(self) -> List<Question> {
+  @offers.filter(offer => @is_ticked(offer)).filter_map(offer => offer.question)
+}
