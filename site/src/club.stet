@@ -2,6 +2,7 @@
 import ./guest_list { GuestList }
 import ./night
 import ./numbers { Written }
+import ./question { Question }
 import ./rooms
 import ./ropes { Reach, Rule, Value }
 import ./samples { Sample }
@@ -13,6 +14,11 @@ pub var list = Sample.commutes.list()
 pub var followed: Int? = none
 pub var room = Rule.mean
 
+// A survey's ticked questions, and which of them is on the floor. An ordinary list has none.
+pub var questions: List<Question> = []
+pub var asked = 0
+pub live question: Question? = @questions.get(@asked)
+
 // The reaches and the nights are in the order of Rule.all.
 pub var reaches: List<Reach> = Rule.all.map(rule => rooms.usual_reach(rule))
 
@@ -23,7 +29,13 @@ pub live depths = scene.depths(night.by_value(@entered))
 pub live moved =
   @list.everyone().filter(guest => @list.billionths(guest) != @entered.billionths(guest))
 
-pub fn admit(list: GuestList) { (@entered, @list, @followed) = (list, list, none) }
+// Who comes to the club: an ordinary list, or those who answered a survey's first question.
+pub data Party { list: GuestList, questions: List<Question> = [] }
+
+pub fn admit(party: Party) {
+  (@entered, @list, @followed) = (party.list, party.list, none)
+  (@questions, @asked) = (party.questions, 0)
+}
 
 pub fn follow(guest: Int?) { @followed = guest }
 

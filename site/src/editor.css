@@ -6,3 +6,5 @@ textarea { height: min(16rem, 32vh); max-height: none; field-sizing: fixed; font
 .check.refused p { color: #ff9d9d }
 .check p { margin: 0; color: var(--muted-foreground); overflow-wrap: anywhere }
 .check p + p { margin-top: 0.4rem }
+.segmented { justify-self: start }
+textarea.rows { height: min(11rem, 24vh); white-space: pre }

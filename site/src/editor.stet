@@ -2,53 +2,81 @@
 import storage
 import widgets/dialog
 import ./club
+import ./columns { Columns }
+import ./grid
 import ./guest_list { BadLine, Fault, Refusal, Sheet }
 import ./lists
 import ./numbers
 import ./ropes { max_guests }
+import ./survey { Picks, Survey }
 
 const most_problems = 4
+const list_example = "Ada 38\nBen 44.5\nCleo 37"
+const survey_example = "Name,Height (cm),Commute (min)\nAda,160,10\nBen,162 cm,12"
 
 // What's half typed outlasts a slip of the Escape key, and a reload too.
 live draft = storage.slot("draft-list", Sheet {})
 
 pub view Editor(on.close) {
   live sheet = @draft.value
+  live is_survey = @sheet.survey is not none
   live checked = check(@sheet)
 
   <dialog.Dialog class="editor" aria-label="Your guest list" on.close={on.close()}>
     <form on.submit={if lists.save_and_open(@sheet) { on.close() }}>
       <h2>"Your guest list"</h2>
-      <div class="about">
-        <label>
-          "What was measured"
-          <input
-            maxlength="40"
-            placeholder="Shoe sizes"
-            value={@sheet.title}
-            on.input={@draft.change(it => it.title = copy value)}
-          />
-        </label>
-        <label>
-          "Unit"
-          <input
-            maxlength="12"
-            placeholder="Optional"
-            value={@sheet.unit}
-            on.input={@draft.change(it => it.unit = copy value)}
-          />
-        </label>
+      <div class="segmented" role="group" aria-label="What you have">
+        <button
+          type="button"
+          aria-pressed={not @is_survey}
+          on.click={@draft.change(it => it.survey = none)}
+        >
+          "A list"
+        </button>
+        <button
+          type="button"
+          aria-pressed={@is_survey}
+          on.click={@draft.change(it => it.survey = it.survey else Picks {})}
+        >
+          "A survey sheet"
+        </button>
       </div>
+      if not @is_survey {
+        <div class="about">
+          <label>
+            "What was measured"
+            <input
+              maxlength="40"
+              placeholder="Shoe sizes"
+              value={@sheet.title}
+              on.input={@draft.change(it => it.title = copy value)}
+            />
+          </label>
+          <label>
+            "Unit"
+            <input
+              maxlength="12"
+              placeholder="Optional"
+              value={@sheet.unit}
+              on.input={@draft.change(it => it.unit = copy value)}
+            />
+          </label>
+        </div>
+      }
       <label>
-        "Names and numbers"
+        if @is_survey { "Headings and rows" } else { "Names and numbers" }
         <textarea
           autofocus
           spellcheck="false"
-          placeholder="Ada 38\nBen 44.5\nCleo 37"
+          class.rows={@is_survey}
+          placeholder={if @is_survey { survey_example } else { list_example }}
           value={@sheet.lines}
           on.input={@draft.change(it => it.lines = copy value)}
         ></textarea>
       </label>
+      if @checked.survey is some(found) {
+        <Columns survey={found} on.pick={@draft.change(it => it.survey = copy value)}/>
+      }
       <div
         class="check"
         class.refused={not @checked.is_ready and not @sheet.lines.is_blank()}
@@ -75,10 +103,11 @@ pub view Editor(on.close) {
   </dialog.Dialog>
 }
 
-data Checked { is_ready: Bool, messages: List<Text> }
+data Checked { is_ready: Bool, messages: List<Text>, survey: Survey? = none }
 
 // The range is read back, so that a slip such as a lost minus sign can be seen.
 fn check(sheet: Sheet) -> Checked {
+  if sheet.survey is some(picks) { return check_survey(sheet.lines, picks) }
   list = guest_list.read(sheet) catch refusal {
     return Checked { is_ready: false, messages: explain(refusal) }
   }
@@ -86,6 +115,36 @@ fn check(sheet: Sheet) -> Checked {
   values = list.values().sorted()
   range = "from {list.number(values[0])} to {list.amount(values[values.size - 1])}"
   Checked { is_ready: true, messages: ["{values.size.with_noun("guest", "guests")}, {range}."] }
+}
+
+fn check_survey(text: Str, picks: Picks) -> Checked {
+  cells = grid.read(text) catch refusal {
+    return Checked { is_ready: false, messages: [explain_grid(refusal)] }
+  }
+
+  found = Survey(cells, picks)
+  ticked = found.questions().size
+  message = if found.offers.is_empty() {
+    "No column has an answer. An answer is a plain number, perhaps followed by its heading's unit, as in “170 cm” under “Height (cm)”."
+  } else if ticked == 0 {
+    "The doors open only with a question ticked."
+  } else {
+    "{found.rows.with_noun("row", "rows")} and {ticked.with_noun("question", "questions")}."
+  }
+
+  Checked { is_ready: ticked > 0, messages: [message], survey: found }
+}
+
+fn explain_grid(refusal: grid.Refusal) -> Text {
+  match refusal {
+    :empty => "Paste a whole sheet, with its headings, from a spreadsheet or a CSV file. It's kept in this browser."
+    :no_rows => "This sheet has only headings. Put a row under them for each person."
+    :too_many_rows(count) => "The club holds {max_guests}, and this sheet has {count} rows."
+    :too_many_columns(count) =>
+      "A sheet can have {grid.max_columns} columns, and this one has {count}."
+    :extra_cells(line, cells, headings) => "Line {line} has {cells} cells, under {headings.with_noun("heading", "headings")}. If a comma or a tab is part of a cell, put that cell in double quotes."
+    :bad_quote(line) => "Line {line} has a badly closed quote. A cell that begins with a double quote has to end with one, and any inside it are doubled."
+  }
 }
 
 fn explain(refusal: Refusal) -> List<Text> {

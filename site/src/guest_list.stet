@@ -3,9 +3,11 @@ import json { Json }
 import unicode
 import ./numbers { Misread, Places, Written }
 import ./ropes { Value, max_guests }
+import ./survey { Picks }
 
-// A list as it was typed, with one guest on each line.
-pub data Sheet { title: Text = "", unit: Text = "", lines: Text = "" }
+// A list as it was typed, with one guest on each line. If it has `survey`, the lines are a survey
+// sheet instead, whose headings give the titles and units.
+pub data Sheet { title: Text = "", unit: Text = "", lines: Text = "", survey: Picks? = none }
 pub Sheet is Json
 
 // Two guests may share a name, so each is known by their position in the list.

@@ -42,3 +42,18 @@ pub const class_sheet = """
   9:04,Hana,"1,700",20,hana@example.org
   9:05,Ivo,,idk
   """
+
+// Leaves the editor open.
+pub fn paste_survey(text: Str) -> BrowserTab {
+  tab = open_tab("/")
+  tab.click("Enter your own")
+  tab.click("A survey sheet")
+  tab.paste("Headings and rows", text)
+  tab
+}
+
+pub fn open_survey(text: Str) -> BrowserTab {
+  tab = paste_survey(text)
+  tab.click("Open the doors")
+  tab
+}

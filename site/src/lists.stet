@@ -4,11 +4,13 @@ import router
 import storage
 import widgets/toasts
 import ./clock
-import ./club
-import ./guest_list { GuestList, Sheet }
+import ./club { Party }
+import ./grid
+import ./guest_list { Sheet }
 import ./invitation { Invitation }
 import ./ropes { Rule }
 import ./samples { Sample }
+import ./survey { Survey }
 
 pub type Source = sample(Sample) | own | invited
 
@@ -18,7 +20,14 @@ live saved = storage.slot("own-list", Sheet {})
 pub live own_sheet: Sheet? = if @saved.value.lines.is_blank() { none } else { @saved.value }
 
 // An earlier version of the page may have saved a sheet that this one refuses.
-pub live own_list = guest_list.try_read(@saved.value)
+pub live own_list = party_of(@saved.value)
+
+fn party_of(sheet: Sheet) -> Party? {
+  picks = sheet.survey else return Party { list: try guest_list.try_read(sheet) }
+  cells = grid.read(sheet.lines) catch _ { return none }
+  questions = Survey(cells, picks).questions()
+  Party { list: try questions.first()?.list, questions }
+}
 
 task return_to_own_list {
   if not router.fragment().is_empty() { return }
@@ -46,7 +55,7 @@ task accept_invitation {
   }
 
   for rule in Rule.all { club.set_reach(rule, invited.reaches[Int(rule)]) }
-  open(:invited, invited.list)
+  open(:invited, Party { list: invited.list })
 }
 
 pub action copy_link() {
@@ -68,23 +77,23 @@ fn forget_invitation() {
   if Href.on_this_site(router.url.cut('#').0) is some(address) { router.replace(address) }
 }
 
-fn open(source: Source, list: GuestList) {
+fn open(source: Source, party: Party) {
   if source != :invited { forget_invitation() }
   @source = source
-  club.admit(list)
+  club.admit(party)
   clock.start_over()
 }
 
-pub fn open_sample(sample: Sample) { open(:sample(sample), sample.list()) }
+pub fn open_sample(sample: Sample) { open(:sample(sample), Party { list: sample.list() }) }
 
 pub fn open_own() {
-  if @own_list is some(list) { open(:own, list) }
+  if @own_list is some(party) { open(:own, party) }
 }
 
 // Returns false, and changes nothing, if the sheet can't be read.
 pub fn save_and_open(sheet: Sheet) -> Bool {
-  list = guest_list.try_read(sheet) else return false
+  party = party_of(sheet) else return false
   @saved.set(sheet)
-  open(:own, list)
+  open(:own, party)
   true
 }
