@@ -11,6 +11,7 @@ import ./ledger { Ledger }
 import ./list_bar { ListBar }
 import ./lists
 import ./lobby { DoorPolicy, Doors }
+import ./question_bar { Absentees, QuestionBar }
 import ./terraces { Terraces }
 import ./what_if { WhatIf }
 
@@ -32,12 +33,14 @@ view Page() {
       </hgroup>
       <ListBar/>
     </header>
+    if club.question is some(question) { <QuestionBar question={question}/> }
     <div class="hall" data-room={club.room.name}>
       <Doors/>
       <tabs.Panel id="rooms" class="stage"><Floor/><Booth/></tabs.Panel>
       <DoorPolicy/>
       <WhatIf/>
     </div>
+    if club.question is some(question) { <Absentees question={question}/> }
     <Results/>
     <tooltips.Tooltips/>
     <toasts.ToastList/>

@@ -37,6 +37,13 @@ pub fn admit(party: Party) {
   (@questions, @asked) = (party.questions, 0)
 }
 
+// The followed guest is the same row of the sheet, who may have another place in this list.
+pub fn ask(index: Int) {
+  next = @questions[index]
+  if @followed is some(guest) { @followed = next.guest_from(@questions[@asked].came_in[guest]) }
+  (@asked, @entered, @list) = (index, next.list, next.list)
+}
+
 pub fn follow(guest: Int?) { @followed = guest }
 
 // The value is counted in the last decimal place that the list has now.

@@ -61,7 +61,7 @@ pub fn cancel() {
 // A second finger could choose another list, which the held guest isn't on. And the grip is
 // counted in the list's last decimal place, which a typed what-if can change.
 task drop_with_the_list {
-  restart on club.entered, club.list.places
+  restart on club.entered, club.asked, club.list.places
 
   @grip = none
 }

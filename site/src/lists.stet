@@ -90,6 +90,11 @@ pub fn open_own() {
   if @own_list is some(party) { open(:own, party) }
 }
 
+pub fn open_question(index: Int) {
+  club.ask(index)
+  clock.start_over()
+}
+
 // Returns false, and changes nothing, if the sheet can't be read.
 pub fn save_and_open(sheet: Sheet) -> Bool {
   party = party_of(sheet) else return false

@@ -1,0 +1,44 @@
+// Which of a survey's questions is on the floor, and who didn't come in for it.
+import ./club
+import ./lists
+import ./question { Question }
+
+pub view QuestionBar(question: Question) {
+  <div class="question-bar">
+    if club.questions.size > 1 {
+      <label>
+        "Question"
+        <select value={club.asked} on.change={lists.open_question(value)}>
+          for index, choice in club.questions key index {
+            <option value={index}>{choice.list.heading()}</option>
+          }
+        </select>
+      </label>
+    }
+    <p class="turnout">
+      <b>{question.came_in.size}</b>
+      " came in + "
+      <b>{question.absent().size}</b>
+      " didn't = {question.replies.size}"
+    </p>
+  </div>
+}
+
+pub view Absentees(question: Question) {
+  live rows = question.absent()
+
+  if not @rows.is_empty() {
+    <section class="absentees">
+      <h2>"Didn't come in"</h2>
+      <ul tabindex="0" aria-label="Didn't come in">
+        for row in @rows {
+          reply = question.replies[row]
+          <li>
+            <b>{reply.name}</b>
+            if reply.wrote.is_empty() { " gave no answer" } else { " wrote “{reply.wrote}”" }
+          </li>
+        }
+      </ul>
+    </section>
+  }
+}

@@ -1,0 +1,67 @@
+import test_tabs { css, wait }
+import ./helpers { class_sheet, enter, guests_who_are, open_survey, text_of }
+
+with test_tabs
+
+test "those without an answer didn't come in, and are listed with what they wrote" {
+  tab = open_survey(class_sheet)
+  expect text_of(tab, ".turnout") == "7 came in + 2 didn't = 9"
+  expect text_of(tab, ".absentees li") == "Finn wrote “1.7 m” | Ivo gave no answer"
+  expect tab.count(css(".guest")) == 7
+
+  tab.click("Heights")
+  expect tab.count(css(".turnout, .absentees")) == 0
+}
+
+test "nothing is converted or guessed" {
+  tab = open_survey("Height (cm)\n5'10\"\n170-175\nabout 170\n170 mm\n170")
+  expect text_of(tab, ".turnout") == "1 came in + 4 didn't = 5"
+  expect tab.texts(css(".absentees li")) == [
+    "Guest 1 wrote “5'10\"”",
+    "Guest 2 wrote “170-175”",
+    "Guest 3 wrote “about 170”",
+    "Guest 4 wrote “170 mm”",
+  ]
+}
+
+test "a switch starts the night over, and keeps the room and the followed guest" {
+  tab = open_survey(class_sheet)
+  tab.type("Follow a guest", "Gus")
+  enter(tab, "median")
+  tab.click("Skip to closing time")
+  tab.type("Question", "Commute (min)")
+  expect text_of(tab, ".story h2, .sign") == "Median Lounge | Round 1"
+  expect tab.count(css(".hill")) == 0
+  expect tab.value("What if") == "95.0"
+  expect text_of(tab, ".absentees li") == "Lee, Cleo gave no answer | Ivo wrote “idk”"
+  expect guests_who_are(tab, "spotted") == ["Gus, 95.0 min"]
+  expect guests_who_are(tab, "dancing").has("Guest 5, 16.5 min")
+  tab.click("Skip to closing time")
+  expect text_of(tab, ".plaque") == "6.25 | 24.25"
+
+  tab.reload()
+  expect text_of(tab, ".list-title") == "Height (cm)"
+}
+
+test "the followed guest is the same row, and is let go if they didn't answer" {
+  tab = open_survey("Name,A,B,C\nSam,,1,7\nSam,2,3,\nAnn,4,5,8")
+  tab.type("Follow a guest", "Sam")
+  tab.type("Question", "B")
+  expect tab.value("What if") == "3"
+  tab.type("Question", "C")
+  expect tab.value("Follow a guest") == "" and tab.count(css(".trial")) == 0
+}
+
+test "a switch drops what-ifs and stops the playback, but keeps the multiples" {
+  tab = open_survey(class_sheet)
+  tab.type("Distance to the ropes", "10")
+  tab.type("Follow a guest", "Hana")
+  tab.type("What if", "172.5")
+  tab.press("enter")
+  tab.click("Start the night")
+  tab.type("Question", "Commute (min)")
+  wait(5s)
+  expect text_of(tab, ".story h2, .reach b") == "Round 1 | 1 SD"
+  tab.type("Question", "Height (cm)")
+  expect tab.value("What if") == "1700" and tab.count(css(".put-back")) == 0
+}
