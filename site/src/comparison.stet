@@ -3,6 +3,7 @@ import csv
 import fields
 import ./night { Night, by_value }
 import ./numbers
+import ./question { Question }
 import ./rooms
 import ./ropes { Rule, max_guests }
 
@@ -81,18 +82,32 @@ pub fn rows(nights: [Night]) -> List<Row> {
 }
 
 // The guests are in the order that they were entered, to sit beside the sheet that they came from.
-pub fn to_csv(nights: [Night]) -> Text {
+// So if the nights are a survey's question, those who didn't come in have rows too.
+pub fn to_csv(nights: [Night], question: Question?) -> Text {
   list = nights[0].list
   var writer = csv.Writer.for_people(',')
   policies =
     nights.map(night => "{rooms.name(night.rule())} ({rooms.formula(night.evening.policy)})")
   writer.write_row(["Guest", list.heading()] + policies)
-  for index, guest in list.guests {
-    writer.write_row(
-      [guest.name, numbers.write_plain(guest.value, list.places)]
-        + nights.map(night => fate(night, index))
-    )
+  if question is some(asked) {
+    for row, reply in asked.replies {
+      writer.write_row(
+        if asked.guest_from(row) is some(guest) {
+          csv_row(nights, guest)
+        } else {
+          [reply.name, ""] + nights.map(_ => Text("Didn't come in"))
+        }
+      )
+    }
+  } else {
+    for guest in list.everyone() { writer.write_row(csv_row(nights, guest)) }
   }
 
   writer.take_text()
+}
+
+fn csv_row(nights: [Night], guest: Int) -> List<Text> {
+  list = nights[0].list
+  [list.guests[guest].name, numbers.write_plain(list.guests[guest].value, list.places)]
+    + nights.map(night => fate(night, guest))
 }

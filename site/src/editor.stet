@@ -92,7 +92,7 @@ pub view Editor(on.close) {
               "Copy the saved list"
             </button>
           }
-          <button type="button" class="ghost" on.click={@draft.set(club.list.sheet())}>
+          <button type="button" class="ghost" on.click={@draft.set(floor_sheet())}>
             "Copy the list on the floor"
           </button>
         }
@@ -101,6 +101,10 @@ pub view Editor(on.close) {
       </footer>
     </form>
   </dialog.Dialog>
+}
+
+fn floor_sheet() -> Sheet {
+  if club.question is none { club.list.sheet() } else { club.list.with_typable_names().sheet() }
 }
 
 data Checked { is_ready: Bool, messages: List<Text>, survey: Survey? = none }

@@ -1,5 +1,5 @@
 import test_tabs { css, open_tab, wait }
-import ./helpers { guests_who_are, open_list, text_of }
+import ./helpers { class_sheet, guests_who_are, open_list, open_survey, text_of }
 
 with test_tabs
 
@@ -184,4 +184,15 @@ test "a new list stops the playback, and starts from the first round" {
   wait(5s)
   expect text_of(tab, ".narration")
     == "The ropes stand 2 standard deviations from the mean. Pia is outside them."
+}
+
+test "a copy of a survey's floor is an ordinary list of that question's guests" {
+  tab = open_survey(class_sheet.replace("Dev", "\"Dev, 7\""))
+  tab.click("Edit your list")
+  tab.type("Headings and rows", "")
+  tab.click("Copy the list on the floor")
+  expect (tab.value("What was measured"), tab.value("Unit")) == ("Height", "cm")
+  expect tab.value("Names and numbers")
+    == "Ada, 160\nBen, 162\nLee, Cleo, 164\n“Dev, 7”, 166\nGuest 5, 168\nGus, 170\nHana, 1700"
+  expect text_of(tab, ".check") == "7 guests, from 160 to 1,700 cm."
 }

@@ -286,3 +286,20 @@ pub fn GuestList.sheet(self) -> Sheet {
   lines = @guests.map(guest => "{guest.name}, {numbers.write_plain(guest.value, @places)}")
   Sheet { title: @title, unit: @unit, lines: lines.join("\n") }
 }
+
+// A survey can have names that a typed line can't, such as "Room 4, 12". Such a name is put in
+// quotation marks, and if that isn't enough, its marks become spaces.
+pub fn GuestList.with_typable_names(self) -> GuestList {
+  GuestList { ..self, guests: @guests.map(guest => Guest { ..guest, name: typable(guest.name) }) }
+}
+
+fn typable(name: Str) -> Text {
+  if reads_back(name) { return name }
+  if reads_back("“{name}”") { return "“{name}”" }
+  "“{cells_of(name).join(" ")}”"
+}
+
+fn reads_back(name: Str) -> Bool {
+  (as_read, _) = read_line("{name}, 0", :typed) catch _ { return false }
+  as_read == name
+}

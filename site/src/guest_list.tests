@@ -314,3 +314,19 @@ fn expect_the_rules(name: [(Word, Joint)]) {
     expect guests_in(line) == [(Text(start.trim_suffix(name[name.size - 1].1.text)), -12)]
   }
 }
+
+test typable {
+  "Lee, Cleo"     => "Lee, Cleo"
+  "Guest 5"       => "Guest 5"
+  "2019"          => "2019"
+  "Room 4, 12"    => "“Room 4, 12”"
+  "12 34"         => "“12 34”"
+  "Ann;"          => "“Ann;”"
+  "Ann, 12, Blue" => "“Ann 12 Blue”"
+}
+
+test "any question's guests can be typed as a list" (surveyed: made_up.Surveyed) {
+  list = surveyed.list()
+  typed = read(list.with_typable_names().sheet())
+  expect typed == list.with_typable_names() and typed.values() == list.values()
+}

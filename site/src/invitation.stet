@@ -9,22 +9,40 @@ import ./ropes { Reach, Rule }
 pub data Invitation { list: GuestList, reaches: List<Reach> }
 
 // A sheet alone would lose any decimal place that a what-if has left unused. The first links had no
-// `places`.
-data Packed { sheet: Sheet, reaches: List<Reach>, places: Places? = none }
+// `places`. A survey can have names that no line can hold, such as "Room 4, 12". Then the lines
+// have only numbers, and the names come separately.
+data Packed {
+  sheet: Sheet,
+  reaches: List<Reach>,
+  places: Places? = none,
+  names: List<Text>? = none,
+}
+
 Packed is Json
 
 pub fn Invitation.pack(self) -> Text {
-  codec.base64_url(json.encode(Packed {
-    sheet: @list.sheet(),
-    reaches: @reaches,
-    places: @list.places,
-  }))
+  var packed = Packed { sheet: @list.sheet(), reaches: @reaches, places: @list.places }
+  if packed.list() != @list {
+    packed.names = @list.guests.map(guest => guest.name)
+    packed.sheet.lines = @list.values().map(it => numbers.write_plain(it, @list.places)).join("\n")
+  }
+
+  codec.base64_url(json.encode(packed))
 }
 
 pub fn unpack(code: Str) -> Invitation? {
   bytes = try codec.from_base64(code)
   packed = try json.try_decode<Packed>(try bytes.utf8())
   if packed.reaches.size != Rule.all.size { return none }
-  list = try guest_list.try_read(packed.sheet, origin: :link)
-  Invitation { list: try list.in_places(packed.places else list.places), reaches: packed.reaches }
+  Invitation { list: try packed.list(), reaches: packed.reaches }
+}
+
+fn Packed.list(self) -> GuestList? {
+  var list = try guest_list.try_read(@sheet, origin: :link)
+  if @names is some(names) {
+    if names.size != list.guests.size { return none }
+    for guest, name in names { list.guests[guest].name = name }
+  }
+
+  list.in_places(@places else list.places)
 }

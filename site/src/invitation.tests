@@ -1,8 +1,10 @@
 import test_tabs { css, open_tab }
+import ./grid
 import ./guest_list { Origin }
-import ./helpers { guests_who_are, open_list, text_of }
-import ./made_up { Typed, WhatIf }
+import ./helpers { class_sheet, guests_who_are, open_list, open_survey, text_of }
+import ./made_up { Surveyed, Typed, WhatIf }
 import ./samples { Sample }
+import ./survey { Picks, Survey }
 
 test "an invitation reads back, unless it's been cut short" (sample: Sample, reach: Reach) {
   invitation = Invitation { list: sample.list(), reaches: [reach, 30, 15] }
@@ -106,4 +108,56 @@ test "a damaged link says so" with test_tabs {
   tab = open_tab("/#eyJzaGVldCI6")
   expect tab.has_text(css(".toasts"), "That link's guest list can't be read.")
   expect text_of(tab, ".list-title") == "Time to get to class (min)"
+}
+
+test "any question reads back from its invitation" (surveyed: Surveyed, what_ifs: List<WhatIf>) {
+  invitation = Invitation { list: made_up.after(surveyed.list(), what_ifs), reaches: [20, 30, 15] }
+  expect unpack(invitation.pack()) == invitation
+}
+
+fn first_question(sheet: Str) -> Invitation {
+  list = Survey(grid.read(sheet), Picks {}).questions()[0].list
+  Invitation { list, reaches: [20, 30, 15] }
+}
+
+test "so does one whose names no line could hold" {
+  invitation =
+    first_question("Name\tScore\n{each("Room 4, 12", "12 34", "Ann;", "=")}\t-1.5\nBo\t2")
+  expect unpack(invitation.pack()) == invitation
+}
+
+test "an invitation that brings names has one for each guest" {
+  start = `{"sheet": {"lines": "1\n2"}, "reaches": [20, 30, 15], "names": `
+  expect unpack(codec.base64_url(start + `["A", "B"]}`)) is not none
+  expect unpack(codec.base64_url(start + each(`["A"]}`, `["A", "B", "C"]}`))) is none
+}
+
+test "a link is the same whatever the other columns hold, and whoever didn't come in" (
+  rows: [(i8?, i8); 6],
+) {
+  var whole = "Name,Height,Secret,Email\nAnn,1,0.125", bare = "Name,Height\nAnn,1"
+  for row, (answer, secret) in rows {
+    if answer is some(height) {
+      whole.add("\nP{row},{height},{secret},p{secret}@example.org")
+      bare.add("\nP{row},{height}")
+    } else {
+      whole.add("\nP{row},about {secret},{secret}")
+    }
+  }
+
+  expect first_question(whole).pack() == first_question(bare).pack()
+}
+
+test "a survey's link is an ordinary list of the question's guests" with test_tabs {
+  tab = open_survey(class_sheet)
+  tab.click("Copy a link")
+  link = tab.copied() else panic("a link was copied")
+  code = link.cut('#').1 else panic("it has a fragment")
+  expect codec.from_base64(code)?.utf8_lossy()
+    == `{"sheet":{"title":"Height","unit":"cm","lines":"Ada, 160\nBen, 162\nLee, Cleo, 164\nDev, 166\nGuest 5, 168\nGus, 170\nHana, 1700"},"reaches":[20,30,15],"places":0}`
+
+  friend = open_tab("/#{code}", browser: "friend")
+  expect friend.count(css(".guest")) == 7 and friend.count(css(".turnout")) == 0
+  expect guests_who_are(friend, "dancing")[3..]
+    == ["Guest 5, 168 cm", "Gus, 170 cm", "Lee, Cleo, 164 cm"]
 }

@@ -25,13 +25,14 @@ pub view Ledger() {
     view cell(row, field) { <Cell row={row} field={field}/> }
   </data_table.Table>
   <data_table.Footer table={@table}/>
-  <button
-    class="download"
-    on.click={Files.download(File([comparison.to_csv(club.nights)], "average-club.csv"))}
-  >
+  <button class="download" on.click={download()}>
     <Icon name={icons.download}/>
     "Download as CSV"
   </button>
+}
+
+fn download() {
+  Files.download(File([comparison.to_csv(club.nights, club.question)], "average-club.csv"))
 }
 
 view Verdict(title: Str, guests: [Int]) {

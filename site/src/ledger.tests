@@ -1,5 +1,5 @@
 import test_tabs { css }
-import ./helpers { open_list, open_results, text_of }
+import ./helpers { class_sheet, open_list, open_results, open_survey, text_of }
 
 with test_tabs
 
@@ -48,4 +48,32 @@ test "the download's headings say where the sliders are" {
     .ends_with(
       "(mean ± 2 SD),Median Lounge (median ± 4.5 MAD),Quartile Cellar (quartiles ± 1.5 IQR)"
     )
+}
+
+test "a survey's download has every row, for the question on the floor" {
+  tab = open_survey(class_sheet)
+  tab.click("Unfold the terraces")
+  tab.click("Download as CSV")
+  lines = tab.downloads()[0].text().lines().map(line => Text(line))
+  expect lines[0].starts_with("Guest,Height (cm),Mean Room")
+  expect lines[1..] == [
+    "Ada,160,Stayed,Stayed,Stayed",
+    "Ben,162,Stayed,Stayed,Stayed",
+    "\"Lee, Cleo\",164,Stayed,Stayed,Stayed",
+    "Dev,166,Stayed,Stayed,Stayed",
+    "Guest 5,168,Stayed,Stayed,Stayed",
+    "Finn,,Didn't come in,Didn't come in,Didn't come in",
+    "Gus,170,Stayed,Stayed,Stayed",
+    "Hana,1700,Out in round 1,Out in round 1,Out in round 1",
+    "Ivo,,Didn't come in,Didn't come in,Didn't come in",
+  ]
+
+  tab.type("Question", "Commute (min)")
+  tab.type("Follow a guest", "Gus")
+  tab.type("What if", "15")
+  tab.press("enter")
+  tab.click("Download as CSV")
+  commutes = tab.downloads()[1].text().lines().map(line => Text(line))
+  expect commutes[3] == "\"Lee, Cleo\",,Didn't come in,Didn't come in,Didn't come in"
+  expect commutes[7] == "Gus,15.0,Stayed,Stayed,Stayed"
 }

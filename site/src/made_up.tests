@@ -1,7 +1,9 @@
 // Generated lists, as a class could come by them: typed into the editor, and then played with.
+import ./grid
 import ./guest_list { GuestList, Origin, Sheet }
 import ./numbers { Places }
 import ./ropes { Value }
+import ./survey { Picks, Survey }
 
 // Random text seldom has the characters that part a name from its number, so names are made of
 // these.
@@ -49,6 +51,18 @@ pub fn Typed.list(self, origin: Origin = :typed) -> GuestList {
   if sheet.lines.is_empty() { sheet.lines = "0" }
   guest_list.read(sheet, origin: origin)
 }
+
+pub data Surveyed { title: Words, unit: Words, rows: List<(Words, i16)> } where 1 <= rows.size <= 8
+
+// The list of a survey's one question. A cell can hold any name, so nothing is refused.
+pub fn Surveyed.list(self) -> GuestList {
+  heading = quoted("{spell(@title)}({spell(@unit)})")
+  rows = @rows.map(((name, number)) => "{quoted(spell(name))}\t{number}")
+  cells = grid.read("Name\t{heading}\n" + rows.join("\n"))
+  Survey(cells, Picks {}).questions()[0].list
+}
+
+fn quoted(cell: Str) -> Text { "\"" + cell.replace("\"", "\"\"") + "\"" }
 
 pub fn after(take list: GuestList, what_ifs: [WhatIf]) -> GuestList {
   for what_if in what_ifs {
