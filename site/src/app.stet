@@ -6,6 +6,7 @@ import ./clock
 import ./club
 import ./drag
 import ./editor
+import ./everything { Everything }
 import ./floor { Floor }
 import ./ledger { Ledger }
 import ./list_bar { ListBar }
@@ -54,6 +55,10 @@ view Results() {
       <Terraces/>
       <h2>"Who survives which definition"</h2>
       <Ledger/>
+      if club.questions.size > 1 {
+        <h2>"Who is average at everything"</h2>
+        <Everything/>
+      }
     } else {
       <div class="teaser">
         <p>"At closing time, all three evenings unfold here as terraces."</p>

@@ -1,6 +1,7 @@
 // Each guest's fate in all three rooms.
 import csv
 import fields
+import ./fates { Fate }
 import ./night { Night, by_value }
 import ./numbers
 import ./question { Question }
@@ -12,9 +13,7 @@ pub fn rooms_survived(nights: [Night], guest: Int) -> Int {
   nights.count(night => night.exit_round(guest) is none)
 }
 
-pub fn fate(night: Night, guest: Int) -> Text {
-  if night.exit_round(guest) is some(round) { "Out in round {round + 1}" } else { "Stayed" }
-}
+pub fn fate(night: Night, guest: Int) -> Text { Fate.of_guest(night, guest).text() }
 
 pub data Agreement { everywhere: List<Int>, disputed: List<Int>, nowhere: List<Int> }
 
@@ -95,7 +94,7 @@ pub fn to_csv(nights: [Night], question: Question?) -> Text {
         if asked.guest_from(row) is some(guest) {
           csv_row(nights, guest)
         } else {
-          [reply.name, ""] + nights.map(_ => Text("Didn't come in"))
+          [reply.name, ""] + nights.map(_ => Fate.absent.text())
         }
       )
     }

@@ -1,0 +1,77 @@
+// Who is average at everything, with a table of each person's fate in each question.
+import fields
+import extra/data_table
+import ./club
+import ./fates { Fate }
+import ./night { Night }
+import ./rooms
+
+data Person { row: Int, name: Text }
+Person is fields.Fields
+
+pub view Everything() {
+  live policy = club.watched.evening.policy
+  live names = club.questions[0].replies.map(reply => reply.name)
+
+  // Only the question on the floor can have a what-if, so a drag doesn't replay the others.
+  live as_entered = club.questions.map(it => fates.in_question(it, Night(it.list, @policy)))
+  live on_the_floor = fates.in_question(club.questions[club.asked], club.watched)
+  live by_question = @as_entered[..club.asked] + [@on_the_floor] + @as_entered[club.asked + 1..]
+  live groups = fates.groups(@by_question, @names.size)
+
+  live people = List.filled_by(@names.size, row => Person { row, name: @names[row] })
+  live columns = [data_table.column("name", "Guest")] + List.filled_by(
+    club.questions.size,
+    index => data_table.column("{index}", club.questions[index].list.heading(), has_data: false),
+  )
+  live table = data_table.table(@people, person => "{person.row}", @columns)
+
+  <section class="everything" data-room={club.room.name} aria-label="Average at everything">
+    <p class="lead">"In the " <b>{rooms.name(club.room)}</b> ", at {rooms.formula(@policy)}."</p>
+    <div class="groups">
+      <Group title="Stayed in every question" rows={@groups.always_stayed} names={@names}/>
+      <Group title="Shown the door at least once" rows={@groups.shown_the_door} names={@names}/>
+      <Group
+        title="Never shown the door, but missed a question"
+        rows={@groups.rest}
+        names={@names}
+      />
+    </div>
+    <data_table.Table
+      table={@table}
+      label="Each person's fate in each question"
+      class="by-question pin-first"
+      cards={false}
+    >
+      view cell(person, field) {
+        if field.to_int() is some(index) {
+          <Outcome fate={@by_question[index][person.row]}/>
+        } else {
+          <span class="person">{person.name}</span>
+        }
+      }
+    </data_table.Table>
+    <data_table.Footer table={@table}/>
+  </section>
+}
+
+// A name may have a comma in it, so each is set apart.
+view Group(title: Str, rows: [Int], names: [Text]) {
+  <div class="group">
+    <b>{rows.size}</b>
+    <h3>{title}</h3>
+    if rows.is_empty() {
+      <p>"Nobody"</p>
+    } else {
+      <ul tabindex="0" aria-label={title}>
+        for row in rows { <li>{names[row]}</li> }
+      </ul>
+    }
+  </div>
+}
+
+view Outcome(fate: Fate) {
+  <span class="outcome" class.stayed={fate == :stayed} class.absent={fate == :absent}>
+    {fate.text()}
+  </span>
+}
