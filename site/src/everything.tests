@@ -126,7 +126,7 @@ test "the largest sheet opens, and fits a phone" {
 
   for heading in headings {
     tab.type("Question", heading)
-    expect text_of(tab, ".list-title, .plaque") == "{heading} | −15.26 | 216.26"
+    expect text_of(tab, ".whole-heading, .plaque") == "{heading} | −15.26 | 216.26"
   }
 
   expect not tab.overflows_horizontally(css("html"))

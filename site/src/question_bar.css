@@ -3,6 +3,7 @@
 .question-bar { display: flex; flex-wrap: wrap; gap: 0.4rem 1.5rem; align-items: center; margin-top: 0 }
 label { display: flex; gap: 0.75rem; align-items: center; min-width: 0 }
 select { width: auto; min-width: 0; text-overflow: ellipsis }
+.whole-heading { flex: 1 0 100%; margin: 0; overflow-wrap: anywhere }
 .turnout { margin: 0; color: var(--muted-foreground); font-variant-numeric: tabular-nums }
 b { color: var(--foreground) }
 

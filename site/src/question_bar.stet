@@ -2,6 +2,8 @@
 import ./club
 import ./lists
 import ./question { Question }
+import ./scenery
+import ./screen
 
 pub view QuestionBar(question: Question) {
   <div class="question-bar">
@@ -14,6 +16,9 @@ pub view QuestionBar(question: Question) {
           }
         </select>
       </label>
+    }
+    if scenery.wall_title(screen.drawing_width) != question.list.heading() {
+      <p class="whole-heading">{question.list.heading()}</p>
     }
     <p class="turnout">
       <b>{question.came_in.size}</b>

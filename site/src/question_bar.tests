@@ -65,3 +65,12 @@ test "a switch drops what-ifs and stops the playback, but keeps the multiples" {
   tab.type("Question", "Height (cm)")
   expect tab.value("What if") == "1700" and tab.count(css(".put-back")) == 0
 }
+
+test "a heading that's too long for the wall is given in full above it" {
+  heading = "How long does it take you to get to school on a rainy Monday in March? (min)"
+  tab = open_survey("{heading}\n20")
+  tab.resize(1280, 800)
+  expect text_of(tab, ".whole-heading, .list-title") == heading
+  tab.resize(360, 740)
+  expect text_of(tab, ".whole-heading, .list-title") == "{heading} | {heading[..55]}…"
+}

@@ -1,7 +1,13 @@
 // The walls, the mirror ball and the street.
+import unicode
 import ./club
 import ./rooms
 import ./scene { floor_back, floor_depth, floor_front, lean, pavement }
+
+// A survey's heading can be longer than the wall has room for.
+pub fn wall_title(width: F64) -> Text {
+  unicode.truncate(club.list.heading(), if width < 500.0 { 56 } else { 96 })
+}
 
 pub view Walls(width: F64) {
   <defs>
@@ -19,7 +25,7 @@ pub view Walls(width: F64) {
   </defs>
   <rect width={width} height={floor_back} fill="url(#wall)"/>
   <rect width={width} height={floor_back} fill="url(#curtain)"/>
-  <text class="list-title" x="16" y="26">{club.list.heading()}</text>
+  <text class="list-title" x="16" y="26">{wall_title(width)}</text>
   <text class="sign" x={width - 16.0} y={if width < 500.0 { 60 } else { 34 }}>
     {rooms.name(club.room)}
   </text>
