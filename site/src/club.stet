@@ -40,7 +40,10 @@ pub fn admit(party: Party) {
 // The followed guest is the same row of the sheet, who may have another place in this list.
 pub fn ask(index: Int) {
   next = @questions[index]
-  if @followed is some(guest) { @followed = next.guest_from(@questions[@asked].came_in[guest]) }
+  if @followed is some(guest) {
+    @followed = next.guest_from(@questions[@asked].came_in[guest])
+  }
+
   (@asked, @entered, @list) = (index, next.list, next.list)
 }
 

@@ -53,8 +53,13 @@ pub fn groups(table: [List<Fate>], rows: Size) -> Groups {
     range_list(0, rows),
   )
 
-  claim every row in result.always_stayed { every fates in table { fates[row] == :stayed } }
-  claim every row in result.shown_the_door { any fates in table { fates[row] is :out(_) } }
+  claim every row in result.always_stayed {
+    every fates in table { fates[row] == :stayed }
+  }
+
+  claim every row in result.shown_the_door {
+    any fates in table { fates[row] is :out(_) }
+  }
 
   // The rest were never thrown out, but missed a question.
   claim every row in result.rest {
