@@ -1,6 +1,7 @@
 import ./guest_list { GuestList }
 import ./ropes { Policy, Reach, Rule }
 import ./samples { Sample }
+import ./tags { Area }
 
 test "each slab lies on the last, with its leavers beside it" (
   sample: Sample,
@@ -29,18 +30,55 @@ fn expect_a_true_hill(played: Night, scale: Scale, blur: F64) {
     expect terrace.y == level
     for climber in terrace.climbers {
       expect climber.x < terrace.left + blur or climber.x > terrace.right - blur
-      expect level - slab_height / 2.0 < climber.y <= level
+      expect level - 20.0 < climber.y <= level
     }
 
     for climber in plan.survivors {
       expect terrace.left - 1e-6 - blur <= climber.x <= terrace.right + 1e-6 + blur
     }
 
-    level -= slab_height
+    level -= terrace.height
   }
 
   expect plan.roof == level
   climbers = plan.survivors + plan.terraces.flat_map(terrace => terrace.climbers)
   expect climbers.all(climber => 0.0 < climber.x < 800.0)
   expect climbers.map(climber => climber.guest).sorted() == played.list.everyone()
+}
+
+test "every leaver is named or counted, and no name covers a guest or another name" (
+  list: GuestList,
+  reach: Reach,
+  is_phone: Bool,
+) {
+  width = if is_phone { 420.0 } else { 880.0 }
+  nights = night.in_every_room(list, [reach, reach, reach])
+  for played in nights {
+    plan = Plan(played, Scale(nights, 66.0, width - 6.0), width)
+    var taken = (plan.survivors + plan.terraces.flat_map(it => it.climbers)).map(it => Area {
+      left: it.x - 12.0,
+      top: it.y - 28.0,
+      right: it.x + 12.0,
+      bottom: it.y + 6.0,
+    })
+
+    for terrace in plan.terraces {
+      values = terrace.climbers.map(climber => list.guests[climber.guest].value)
+      piles = values.map(value => "{values.count(it => it == value)} guests · {list.number(value)}")
+      named = terrace.tags.count(tag => not piles.has(tag.text))
+      expect named + terrace.unnamed == terrace.climbers.size
+      expect terrace.unnamed == 0 or terrace.climbers.size > 6
+      for tag in terrace.tags {
+        area = Area {
+          left: tag.left,
+          top: tag.y - 12.0,
+          right: tag.left + tag.width,
+          bottom: tag.y + 4.0,
+        }
+
+        expect 66.0 < area.left and area.right < width and not taken.any(it => it.overlaps(area))
+        taken.push(area)
+      }
+    }
+  }
 }

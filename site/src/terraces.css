@@ -19,7 +19,7 @@ h3 { font: italic 1.45rem var(--font-heading); color: var(--room) }
 
 .hill { grid-area: 1 / 1; width: 100%; user-select: none }
 text { font-size: 12px; text-anchor: middle; fill: var(--muted-foreground); pointer-events: none }
-.round, .count { text-anchor: start }
+.round, .count, .unnamed, .tag { text-anchor: start }
 .round { fill: var(--foreground); font-weight: 700 }
 .grid { stroke: #ffffff12 }
 .squeezed { fill: #ffffff09 }
@@ -31,6 +31,8 @@ text { font-size: 12px; text-anchor: middle; fill: var(--muted-foreground); poin
 .level:nth-of-type(even) .slab { fill: color-mix(in srgb, var(--room) 30%, var(--card)) }
 .edge { fill: var(--room) }
 .span { fill: var(--foreground); opacity: 0.85 }
+.stem { stroke: var(--spotlight); opacity: 0.55 }
+.unnamed { fill: var(--spotlight) }
 .tag { fill: var(--spotlight); stroke: var(--card); stroke-width: 3; stroke-linejoin: round; paint-order: stroke }
 
 @keyframes unfold { from { opacity: 0; translate: 0 40px } }

@@ -7,7 +7,8 @@ import ./numbers
 import ./readings
 import ./rooms
 import ./screen
-import ./terrace_plan { Climber, Plan, Terrace, climber_size, slab_height }
+import ./terrace_names
+import ./terrace_plan { Climber, Plan, Terrace, climber_size }
 import ./terrace_scale { Scale }
 
 // The rounds' names go to the left of the hill.
@@ -59,11 +60,6 @@ view Hill(night: Night, scale: Scale) {
       <text class="round" y={@plan.roof - 8.0}>"Roof"</text>
       <Climbers climbers={@plan.survivors} is_dancing={true}/>
     </g>
-    <g class="level" style.animation-delay="{delay(@plan.terraces.size)}ms">
-      for tag in @plan.tags key tag.guest {
-        <text class="tag" x={tag.x} y={tag.y}>{tag.text}</text>
-      }
-    </g>
   </svg>
 }
 
@@ -92,27 +88,57 @@ view Ground(scale: Scale, y: F64) {
 view Level(terrace: Terrace) {
   live width = max(terrace.right - terrace.left, 5.0)
   live left = (terrace.left + terrace.right - @width) / 2.0
-  live top = terrace.y - slab_height
-  live count = terrace.climbers.size
+  live top = terrace.y - terrace.height
 
   <g class="level" data-round={terrace.round + 1} style.animation-delay="{delay(terrace.round)}ms">
     <path class="grid" d="M0 {terrace.y}H{screen.drawing_width}"/>
-    <text class="round" y={terrace.y - 22.0}>"Round {terrace.round + 1}"</text>
-    <text class="count" y={terrace.y - 7.0}>"{@count} out"</text>
+    <Caption terrace={terrace}/>
     <rect
       class="slab"
       x={@left}
       y={@top}
       width={@width}
-      height={slab_height}
+      height={terrace.height}
       data-tip="Ropes: {terrace.ropes}"
     />
     <rect class="edge" x={@left} y={@top} width={@width} height="2.5"/>
     if F64(terrace.ropes.char_count()) * 7.0 < @width {
       <text class="span" x={@left + @width / 2.0} y={terrace.y - 14.0}>{terrace.ropes}</text>
     }
+    for i, tag in terrace.tags key i {
+      <path class="stem" d="M{tag.head.0} {tag.head.1}V{tag.stem_top}"/>
+    }
     <Climbers climbers={terrace.climbers} is_dancing={false}/>
+    for i, tag in terrace.tags key i {
+      <text
+        class="tag"
+        x={tag.left}
+        y={tag.y}
+        textLength={tag.width}
+        lengthAdjust="spacingAndGlyphs"
+      >
+        {tag.text}
+      </text>
+    }
   </g>
+}
+
+view Caption(terrace: Terrace) {
+  live count_y = terrace.y - if terrace.unnamed > 0 { 22.0 } else { 7.0 }
+
+  <text class="round" y={@count_y - 15.0}>"Round {terrace.round + 1}"</text>
+  <text class="count" y={@count_y}>"{terrace.climbers.size} out"</text>
+  if terrace.unnamed > 0 {
+    text = "{terrace.unnamed} unnamed"
+    <text
+      class="unnamed"
+      y={terrace.y - 7.0}
+      textLength={min(terrace_names.text_width(text), gutter - 3.0)}
+      lengthAdjust="spacingAndGlyphs"
+    >
+      {text}
+    </text>
+  }
 }
 
 view Climbers(climbers: [Climber], is_dancing: Bool) {

@@ -1,5 +1,5 @@
-import test_tabs { BrowserTab, css, open_tab }
-import ./helpers { open_results, text_of }
+import test_tabs { BrowserTab, css, open_tab, wait }
+import ./helpers { open_list, open_results, text_of }
 
 with test_tabs
 
@@ -74,4 +74,66 @@ test "after a what-if, each guest is drawn once in each room, at the round in th
       expect tab.attribute(climber, "data-tip") == "{cells[0]}, {cells[1].replace("-", "−")} min"
     }
   }
+}
+
+fn named_in_round_1(tab: BrowserTab, room: Str) -> List<Text> {
+  tags = tab.texts(css(".evening[data-room={room}] [data-round='1'] .tag"))
+  tags.map(tag => Text(tag.cut_text(" · ").0)).sorted()
+}
+
+test "every leaver of a round of six or fewer is named" {
+  tab = open_results()
+  tab.resize(each(1280, 360), 800)
+  expect named_in_round_1(tab, "median") == ["Dev", "Milo", "Rosa", "Uma"]
+  tab.click("Savings")
+  tab.click("Unfold the terraces")
+  expect named_in_round_1(tab, "median") == ["Cleo", "Finn", "Hana", "Nia", "Pia", "Tess"]
+  expect tab.count(css(".unnamed")) == 0
+}
+
+test "those who share a value are named too, but a larger round says how many aren't" {
+  (alike, tags, unnamed) = each((5, 6, ""), (6, 2, "6 unnamed"))
+  tab = open_list("Far -50\n" + "Twin 50\n".repeat(alike) + "Bo 2\n".repeat(9))
+  tab.click("Unfold the terraces")
+  expect named_in_round_1(tab, "median").size == tags
+  expect named_in_round_1(tab, "median").has("Far")
+  expect text_of(tab, ".evening[data-room=median] .unnamed") == unnamed
+}
+
+// This measures what the browser drew, so it covers the font and the other texts too.
+fn expect_clear_names(tab: BrowserTab) {
+  wait(3s)
+  for room in ["mean", "median", "quartiles"] {
+    hill = ".evening[data-room={room}] .hill"
+    frame = tab.bounding_box(css(hill))
+    everything = tab.bounding_boxes(css("{hill} :is(text, .climber)"))
+    for name in tab.bounding_boxes(css("{hill} .tag")) {
+      expect everything.filter(box => box.overlaps(name)) == [name]
+      expect frame.x <= name.x and name.x + name.width <= frame.x + frame.width
+    }
+  }
+}
+
+test "no name covers a guest or other text, in any sample" {
+  set_time_limit(120s)
+  tab = open_tab("/")
+  tab.resize(each(1280, 360), 800)
+  for sample in ["Commutes", "Heights", "Savings", "Siblings"] {
+    tab.click(sample)
+    tab.type("Follow a guest", "Cleo")
+    tab.click("Unfold the terraces")
+    expect_clear_names(tab)
+  }
+}
+
+test "nor does a long name or a wide one, in a small round or a large one" {
+  set_time_limit(120s)
+  names = ["W".repeat(90), "山田太郎".repeat(3), "Zoë 🕺🕺🕺", "Maximiliana Featherstonehaugh"]
+  leavers =
+    List.filled_by(each(6, 20), i => "{names[i % 4]}, {[-900, 40, 41][i % 3] * (1 + i / 4)}")
+  tab = open_list(leavers.join("\n") + "\nBo 1\nBo 2\nBo 3".repeat(9))
+  tab.resize(each(1280, 360), 800)
+  tab.click("Unfold the terraces")
+  expect named_in_round_1(tab, "median").size > 0
+  expect_clear_names(tab)
 }
