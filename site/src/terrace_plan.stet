@@ -17,6 +17,8 @@ pub data Terrace {
   height: F64,
   left: F64,
   right: F64,
+  runs_off_left: Bool,
+  runs_off_right: Bool,
   ropes: Text,
   climbers: List<Climber>,
   tags: List<Tag>,
@@ -87,6 +89,8 @@ fn terrace(night: Night, round: Int, scale: Scale, y: F64, names: Names) -> Terr
     height: height_for(names),
     left: scale.x(reading.low),
     right: scale.x(reading.high),
+    runs_off_left: scale.is_off_the_edge(reading.low),
+    runs_off_right: scale.is_off_the_edge(reading.high),
     ropes: "{low} to {high}",
     climbers: stand_leavers(night, round, scale, y),
     tags: names.labels.map(label => tag(label, y, y - baseline(names, label.line))),

@@ -82,3 +82,13 @@ test "every leaver is named or counted, and no name covers a guest or another na
     }
   }
 }
+
+test "a slab runs on just where it's drawn up to the edge" (list: GuestList, reach: Reach) {
+  nights = night.in_every_room(list, [reach, reach, reach])
+  for played in nights {
+    for terrace in Plan(played, Scale(nights, 66.0, 414.0), 420.0).terraces {
+      expect terrace.runs_off_left == (terrace.left < 66.0 + 1e-9)
+      expect terrace.runs_off_right == (terrace.right > 414.0 - 1e-9)
+    }
+  }
+}

@@ -61,6 +61,15 @@ pub fn Scale.x(self, value: F64) -> F64 {
   @axis.x(value)
 }
 
+// Whether a value is beyond either end of the number line, where `x` can only give the edge.
+pub fn Scale.is_off_the_edge(self, value: F64) -> Bool {
+  (value < @axis.low and @x(value) <= @left) or (value > @axis.high and @x(value) >= @right)
+}
+
+pub fn Scale.cuts_off_a_slab(self, night: Night) -> Bool {
+  rope_positions(night).any(rope => @is_off_the_edge(rope))
+}
+
 // How much of a margin a distance takes up, on a logarithmic scale.
 fn Scale.squeeze(self, distance: F64, farthest: F64) -> F64 {
   unit = (@axis.high - @axis.low) / 4.0

@@ -30,6 +30,7 @@ text { font-size: 12px; text-anchor: middle; fill: var(--muted-foreground); poin
 .slab { fill: color-mix(in srgb, var(--room) 22%, var(--card)) }
 .level:nth-of-type(even) .slab { fill: color-mix(in srgb, var(--room) 30%, var(--card)) }
 .edge { fill: var(--room) }
+.runs-on { fill: none; stroke: var(--foreground); stroke-width: 2; stroke-linecap: round; stroke-linejoin: round; pointer-events: none }
 .span { fill: var(--foreground); opacity: 0.85 }
 .stem { stroke: var(--spotlight); opacity: 0.55 }
 .unnamed { fill: var(--spotlight) }

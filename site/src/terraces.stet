@@ -22,6 +22,9 @@ pub view Terraces() {
     if not @scale.margins().is_empty() {
       " The striped end of the number line is squeezed, to fit the farthest guests."
     }
+    if club.nights.any(night => @scale.cuts_off_a_slab(night)) {
+      " Arrows mark a slab that runs on past the edge."
+    }
   </p>
   for night in club.nights key night.rule().name {
     <article class="evening" data-room={night.rule().name}>
@@ -89,6 +92,7 @@ view Level(terrace: Terrace) {
   live width = max(terrace.right - terrace.left, 5.0)
   live left = (terrace.left + terrace.right - @width) / 2.0
   live top = terrace.y - terrace.height
+  live arrows_room = if terrace.runs_off_left or terrace.runs_off_right { 36.0 } else { 0.0 }
 
   <g class="level" data-round={terrace.round + 1} style.animation-delay="{delay(terrace.round)}ms">
     <path class="grid" d="M0 {terrace.y}H{screen.drawing_width}"/>
@@ -102,7 +106,13 @@ view Level(terrace: Terrace) {
       data-tip="Ropes: {terrace.ropes}"
     />
     <rect class="edge" x={@left} y={@top} width={@width} height="2.5"/>
-    if F64(terrace.ropes.char_count()) * 7.0 < @width {
+    if terrace.runs_off_left {
+      <Arrows class="runs-on low" transform="translate({terrace.left} {terrace.y})"/>
+    }
+    if terrace.runs_off_right {
+      <Arrows class="runs-on high" transform="translate({terrace.right} {terrace.y}) scale(-1 1)"/>
+    }
+    if F64(terrace.ropes.char_count()) * 7.0 + @arrows_room < @width {
       <text class="span" x={@left + @width / 2.0} y={terrace.y - 14.0}>{terrace.ropes}</text>
     }
     for i, tag in terrace.tags key i {
@@ -122,6 +132,9 @@ view Level(terrace: Terrace) {
     }
   </g>
 }
+
+// They point off the left end of a slab.
+view Arrows(...path) {<path ... d="M9 -24L3 -18L9 -12M16 -24L10 -18L16 -12"/>}
 
 view Caption(terrace: Terrace) {
   live count_y = terrace.y - if terrace.unnamed > 0 { 22.0 } else { 7.0 }

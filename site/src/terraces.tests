@@ -137,3 +137,27 @@ test "nor does a long name or a wide one, in a small round or a large one" {
   expect named_in_round_1(tab, "median").size > 0
   expect_clear_names(tab)
 }
+
+fn rounds_that_run_on(tab: BrowserTab, end: Str) -> List<Int> {
+  List
+    .filled_by(8, round => round + 1)
+    .filter(
+      round => tab.count(css(".evening[data-room=mean] [data-round='{round}'] .runs-on.{end}")) > 0
+    )
+}
+
+test "a slab that doesn't reach its rope is marked as running on, at that end" {
+  tab = open_results()
+  tab.resize(each(1280, 360), 800)
+  expect tab.count(css(".runs-on")) == 0 and not tab.has_text(css(".lead"), "Arrows")
+
+  tab.click("Savings")
+  tab.click("Unfold the terraces")
+  expect rounds_that_run_on(tab, "low") == [1, 2, 3, 4] and rounds_that_run_on(tab, "high") == []
+  expect tab.has_text(css(".lead"), "Arrows")
+
+  // The Heights' first lower rope is in the squeezed end, which is still on the number line.
+  tab.click("Heights")
+  tab.click("Unfold the terraces")
+  expect rounds_that_run_on(tab, "low") == [] and rounds_that_run_on(tab, "high") == [1]
+}
