@@ -36,24 +36,46 @@ pub data Offer { key column: Int, heading: Heading, answers: Int, question: Ques
 pub data Survey { picks: Picks, rows: Int, offers: List<Offer> }
 
 pub fn Survey.new(grid: Grid, picked: Picks) -> Survey {
+  claim every offer in result.offers { is_faithful(offer, grid, result.picks.names) }
+
   picks = picked.under(grid.headings)
-  names = List.filled_by(grid.rows.size, row => name_in(grid, row, picks.names))
-
   var offers = List<Offer>()
-  for column, cell in grid.headings {
-    if column == picks.names { continue }
-    heading = Heading(cell, column)
-    replies = List.filled_by(grid.rows.size, row => {
-      wrote = grid.rows[row][column]
-      Reply { name: names[row], wrote, answer: heading.answer(wrote) }
-    })
+  for column in 0..grid.headings.size {
+    invariant every offer in offers { is_faithful(offer, grid, picks.names) }
 
-    answers = replies.count(reply => reply.answer is not none)
-    if answers == 0 { continue }
-    offers.push(Offer { column, heading, answers, question: question.ask(heading, replies) })
+    if column == picks.names { continue }
+    offer = offer_of(grid, column, picks.names)
+    if offer.answers > 0 { offers.push(offer) }
   }
 
   Survey { picks, rows: grid.rows.size, offers }
+}
+
+// A question has a reply for every row, from its own column and under that row's name.
+spec fn is_faithful(offer: Offer, grid: Grid, names: Int?) -> Bool {
+  0 <= offer.column < grid.headings.size
+    and offer.column != names
+    and if offer.question is some(asked) {
+      asked.replies.size == grid.rows.size and every row, reply in asked.replies {
+        reply.name == name_in(grid, row, names)
+          and reply.wrote == grid.rows[row][offer.column]
+          and reply.answer == offer.heading.answer(reply.wrote)
+      }
+    }
+}
+
+fn offer_of(grid: Grid, column: Int, names: Int?) -> Offer {
+  require 0 <= column < grid.headings.size, column != names
+  claim is_faithful(result, grid, names)
+
+  heading = Heading(grid.headings[column], column)
+  replies = List.filled_by(grid.rows.size, row => {
+    wrote = grid.rows[row][column]
+    Reply { name: name_in(grid, row, names), wrote, answer: heading.answer(wrote) }
+  })
+
+  answers = replies.count(reply => reply.answer is not none)
+  Offer { column, heading, answers, question: question.ask(heading, replies) }
 }
 
 fn name_in(grid: Grid, row: Int, names: Int?) -> Text {

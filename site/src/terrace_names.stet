@@ -23,19 +23,26 @@ pub fn Names.new(list: GuestList, leavers: [Spot], space: Space) -> Names {
   }
 
   if leavers.size > most_named { return on_one_line(list, leavers, space) }
-  Names { labels: in_steps(leavers.map(spot => name_over(list, spot, space)), space), unnamed: 0 }
+  centered = nearest_first(leavers, space.middle).map(spot => name_over(list, spot, space))
+  Names { labels: in_steps(centered, space), unnamed: 0 }
+}
+
+fn nearest_first(take spots: List<Spot>, middle: F64) -> List<Spot> {
+  claim is_permutation(result.map(it => it.guest), old spots.map(it => it.guest))
+
+  spots.sort_with((a, b) => (a.x - middle).abs() < (b.x - middle).abs())
+  spots
 }
 
 // Labels that would crowd each other become flags that fly toward the slab. Each is above those
-// that are nearer to it, so the stems pass beside the names.
+// that come before it, which are nearer, so the stems pass beside the names.
 fn in_steps(centered: [Label], space: Space) -> List<Label> {
-  var nearest_first: List<Label> = centered
-  nearest_first.sort_with(
-    (a, b) => (a.spot.x - space.middle).abs() < (b.spot.x - space.middle).abs()
-  )
+  claim result.map(it => it.spot.guest) == centered.map(it => it.spot.guest)
 
   var placed = List<Label>()
-  for label in nearest_first {
+  for at, label in centered {
+    invariant placed.map(it => it.spot.guest) == centered[..at].map(it => it.spot.guest)
+
     is_crowded = centered.count(other => other.touches(label)) > 1
     flag = if label.spot.x > space.middle {
       label.spot.x - 3.0 - label.width
