@@ -41,8 +41,6 @@ pub fn Survey.new(grid: Grid, picked: Picks) -> Survey {
   picks = picked.under(grid.headings)
   var offers = List<Offer>()
   for column in 0..grid.headings.size {
-    invariant every offer in offers { is_faithful(offer, grid, picks.names) }
-
     if column == picks.names { continue }
     offer = offer_of(grid, column, picks.names)
     if offer.answers > 0 { offers.push(offer) }

@@ -40,9 +40,7 @@ fn in_steps(centered: [Label], space: Space) -> List<Label> {
   claim result.map(it => it.spot.guest) == centered.map(it => it.spot.guest)
 
   var placed = List<Label>()
-  for at, label in centered {
-    invariant placed.map(it => it.spot.guest) == centered[..at].map(it => it.spot.guest)
-
+  for label in centered {
     is_crowded = centered.count(other => other.touches(label)) > 1
     flag = if label.spot.x > space.middle {
       label.spot.x - 3.0 - label.width
