@@ -74,3 +74,27 @@ test "a heading that's too long for the wall is given in full above it" {
   tab.resize(360, 740)
   expect text_of(tab, ".whole-heading, .list-title") == "{heading} | {heading[..55]}…"
 }
+
+test "a switch during a drag lets go, even if the two questions' lists are alike" {
+  tab = open_survey("Name,A,A\nSam,,1\nSam,1,\nAnn,5,5\nBo,9,9")
+  tab.finger_down(css(".guest[data-guest='1'] .handle"), 10.0, 10.0)
+  tab.finger_move(css(".floor"), 300.0, 230.0)
+  expect tab.count(css(".put-back")) == 1
+  tab.press_in("Question", "down")
+  tab.finger_move(css(".floor"), 200.0, 230.0)
+  tab.finger_up()
+  expect tab.value("Question") == "1" and tab.count(css(".put-back")) == 0
+}
+
+test "whatever is pressed, those who came in and those who didn't add up to the rows" {
+  set_time_limit(120s)
+  tab = open_survey(class_sheet)
+  for _ in 0..8 {
+    if tab.count(css(".turnout")) > 0 {
+      (guests, absent) = (tab.count(css(".guest")), tab.count(css(".absentees li")))
+      expect text_of(tab, ".turnout") == "{guests} came in + {absent} didn't = {guests + absent}"
+    }
+
+    tab.run_random_steps(6)
+  }
+}

@@ -54,7 +54,7 @@ pub fn fullest(list: GuestList, spots: [Spot], width: F64) -> List<Tag> {
   if thin_out(full).size == full.size { full } else { thin_out(names(list, spots, width)) }
 }
 
-pub fn name_and_value(list: GuestList, guest: Int) -> Text {
+fn name_and_value(list: GuestList, guest: Int) -> Text {
   "{short_name(list.guests[guest].name)} · {list.number(list.guests[guest].value)}"
 }
 
