@@ -134,6 +134,7 @@ What's handed to the drawings:
 
 - The floor has every guest once, with the standing that the night gives them.
 - The terraces have every guest once: at the round in which they left, or else on the roof.
+- Each leaver of a round of six or fewer has one label. Its words and its place are only tested.
 - The three groups under "Who survives which definition" add up to the list, and each guest is in
   the right one. The table has one row for each guest.
 
@@ -149,6 +150,17 @@ A typed what-if:
   otherwise. It keeps the entered list's decimals whenever they can hold it.
 - A number is turned down only if the list wouldn't fit with any count of decimals. Reading the
   number from the field, naming the limit, and putting everyone back are only tested.
+
+A survey:
+
+- Each question has a reply for every row, from its own column. The column of names isn't a question.
+- Its guests are just the rows that answered, each with that row's name and exactly that number. So
+  its list has nobody who didn't come in. As in a typed list, its decimals are the most that any
+  answer has, and a column with answers is turned down only if they don't all fit with those.
+- At every step, each row is exactly one of inside, outside or didn't come in.
+- A row's fate is "Didn't come in" just when it has no answer, and otherwise the one that the night
+  gives. The three groups add up to the rows, and each row is in the right one.
+- Reading the cells, the names, the units and the answers is only tested.
 
 The **compiler checks** that the page's code sends no request and draws no link, and that just two
 small functions can change its address. It also checks that only the editor saves anything. So a
@@ -166,8 +178,14 @@ These are only **tested**:
   stretched to 12 digits.
 - That a line is read as the rules above say, or else named. Every mix of each kind of word and
   separator is tried, for names of up to three words.
+- That a sheet's cells are read as the rules above say. Every text of six letters, spaces, dividers,
+  quotes and line breaks is compared with a separate reader.
+- That a question's list is the one that its answers would give if they were typed, and that the
+  page's table of fates agrees with the floating-point version. Both use generated answers.
 - That a link gives back the same list, and a copy for the editor the same names and numbers. Both
   are tried on generated names and numbers, before and after what-ifs.
+- That a survey's link is the same whatever the other columns hold, and whoever didn't come in.
+- The editor's picks, and what a switch of questions keeps and drops.
 - Saving and downloading a list, and that the editor leaves the saved one alone until you open the
   doors.
 - That each printed mean, median, quartile, spread and rope is the true one, correctly rounded.
@@ -177,6 +195,9 @@ These are only **tested**:
   stepped through on the page, and its guests and counts are compared with the floating-point version.
 - That each guest is drawn on the right side of the ropes. Drawings use floating point, so with very
   long numbers that's tested to a twentieth of a pixel.
+- That no name on the terraces covers a guest or other text, that the unnamed are counted, and that
+  just the slabs that are cut off have arrows. Generated lists are laid out at both widths, and the
+  samples and some long names are measured in Chromium.
 - That the crowd and its ropes fill a third of the view, on generated lists at both widths, and that
   the view waits for the ropes and for a drag.
 - Playback, dragging, and fitting a phone. Nothing tests the animations, or a real screen reader.
@@ -192,18 +213,26 @@ These are only **tested**:
 - A what-if's extra decimals last only while some guest's number needs them. Until then, a drag moves
   in that finer place too.
 - When the room that you're watching closes, its neighbors skip to their own ends.
+- In a survey, a number that's too long by itself, such as a 13-digit id, isn't an answer.
+- Spaces around a quoted cell are allowed. A first line of only commas isn't blank, so it's a line
+  of empty headings.
+- A pick in the editor lasts while its column keeps its heading, so another sheet starts afresh.
+- A survey can have a name that a typed line can't, such as `Room 4, 12`. A link keeps it exactly. A
+  copy for the editor puts it in quotation marks, and if that isn't enough, its marks become spaces.
 
 ## The code
 
 It's all in site/src. `ropes`, `evening` and `night` have the rules and their claims, with the
 longer lemmas in proofs/. `textbook` and model.tests check `ropes`, and words.tests checks
-`readings`, so they must share no code with what they check. `numbers` and `guest_list` read a list.
-`scene`, `terrace_plan`, `comparison` and `words` work out what to show, as plain functions. `club`,
-`clock`, `lists` and `drag` hold the state, and `app` leads to the views.
+`readings`, so they must share no code with what they check. `numbers` and `guest_list` read a list,
+and `grid`, `survey` and `question` read a survey sheet. `scene`, `terrace_plan`, `terrace_names`,
+`comparison`, `fates` and `words` work out what to show, as plain functions. `club`, `clock`, `lists`
+and `drag` hold the state, and `app` leads to the views.
 
 It uses Stet's look, icons, tabs, dialog, toasts, tooltips and data table. It leaves out these parts:
 
 - combobox, since a plain select already finds a name by typing, in a list of at most 200.
+- menus, since a question is plain text, and a phone has its own picker for a plain select.
 - shortcuts, since the few commands are all buttons that the keyboard reaches.
 - zoomable, since the floor's view has to follow the ropes, and dragging moves a guest.
 - undo, since a what-if is never saved and one button puts everyone back.
