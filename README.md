@@ -156,11 +156,12 @@ A survey:
 - Each question has a reply for every row, from its own column. The column of names isn't a question.
 - Its guests are just the rows that answered, each with that row's name and exactly that number. So
   its list has nobody who didn't come in. As in a typed list, its decimals are the most that any
-  answer has, and a column with answers is turned down only if they don't all fit with those.
+  answer has, and answers make a question whenever they all fit with those.
 - At every step, each row is exactly one of inside, outside or didn't come in.
 - A row's fate is "Didn't come in" just when it has no answer, and otherwise the one that the night
   gives. The three groups add up to the rows, and each row is in the right one.
-- Reading the cells, the names, the units and the answers is only tested.
+- Reading the cells, the names, the units and the answers is only tested. So is that every column
+  with an answer is offered.
 
 The **compiler checks** that the page's code sends no request and draws no link, and that just two
 small functions can change its address. It also checks that only the editor saves anything. So a
