@@ -41,6 +41,10 @@ The terraces name every leaver of a round that has six or fewer. A larger round 
 on one line, and says how many are unnamed. No name covers a guest or other text, and one is cut
 short only if it's wider than the drawing. Arrows mark a slab that runs off the edge.
 
+In the narration, and in the groups under "Who survives which definition", a name that has a comma
+is put in quotation marks, unless the whole name is in them already. Those may be single or double,
+straight or curly, or « ».
+
 One list or survey is kept in your browser, and so is an unfinished edit. Empty the editor's box, and
 you can copy in the saved list or the one on the floor, with its title and unit. A link carries its
 list after the `#`, which isn't sent to the server.
@@ -49,6 +53,26 @@ list after the `#`, which isn't sent to the server.
     stet prove --thorough
     stet test --thorough --scripts      # some of the tests need Chromium
     stet release                        # writes the site to site/dist
+
+## Percentages
+
+A whole percentage stands beside these counts, and follows whatever they follow. The narration, the
+doors, the tables, the CSV file and links have none.
+
+| Count | As a share of |
+|-|-|
+| The head count under the floor, and those who stayed on each room's terraces | the guests |
+| The three groups under "Who survives which definition" | the guests |
+| A survey's turnout, and the three groups under "Who is average at everything" | the rows |
+
+Each is less than one point from the exact share. At closing time, a room's share inside is the same
+under the floor as on its terraces.
+
+Counts that add up to the whole have percentages that add up to 100, so they can't all be rounded to
+the nearest. The first one is, with a half going up: 7 of 8 is 88%, which leaves 12%. But 100% is
+kept for everyone, so 199 of 200 is 99%. Of three groups, the first is rounded as it would be on the
+terraces, and the middle one takes up the slack. So three equal groups have 33%, 34% and 33%, and in
+a list of over 100, a second or third group of one can have 0%.
 
 ## How a line is read
 
