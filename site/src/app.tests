@@ -1,7 +1,7 @@
 import random
 import test_tabs { BrowserTab, css, open_tab }
 import ./guest_list { Sheet }
-import ./helpers { enter, guests_who_are, open_list, text_of }
+import ./helpers { by_hand, enter, guests_who_are, open_list, sum_line, text_of }
 import ./invitation { Invitation }
 import ./model { model_exits }
 import ./ropes { Reach, Rule, Value }
@@ -23,7 +23,7 @@ test "a full house plays to the end" {
 
 test "a guest who comes alone is perfectly average" {
   tab = open_list("Ann 5")
-  expect text_of(tab, ".head-count") == "1 inside + 0 outside = 1"
+  expect text_of(tab, ".head-count") == "1 inside (100%) + 0 outside (0%) = 1 (100%)"
   expect text_of(tab, ".verdict p") == "Ann | Nobody | Nobody"
   expect tab.is_disabled("Replay")
 }
@@ -64,7 +64,7 @@ test "at every step, the page shows what the textbook gives" {
     expect text_of(tab, ".story h2") == "Round {step / 2 + 1}"
     expect guests_who_are(tab, "outside") == outside and guests_who_are(tab, "spotted") == spotted
     expect text_of(tab, ".head-count")
-      == "{values.size - outside.size} inside + {outside.size} outside = {values.size}"
+      == sum_line(values.size - outside.size, "inside", outside.size, "outside")
     expect tab.texts(css(".door-count"))
       == exits.map(it => "{it.count(exit => (exit else rounds_done) >= rounds_done)} inside")
     tab.click("Step forward")
@@ -73,6 +73,12 @@ test "at every step, the page shows what the textbook gives" {
   expect text_of(tab, ".story h2") == "Round {last_round + 1}: closing time"
   expect guests_who_are(tab, "outside") == lines_where(lines, own_exits, exit => exit is not none)
   expect tab.texts(css(".door-count")) == exits.map(it => "{it.count(exit => exit is none)} inside")
+
+  stayed = exits.map(it => it.count(exit => exit is none))
+  expect text_of(tab, ".head-count")
+    == sum_line(stayed[Int(room)], "inside", values.size - stayed[Int(room)], "outside")
+  expect tab.texts(css(".survivors"))
+    == stayed.map(count => "{count} of {values.size} stayed ({by_hand(count, values.size)}%)")
 
   survived = List.filled_by(values.size, guest => exits.count(it => it[guest] is none))
   groups = [
@@ -100,6 +106,14 @@ test "the whole evening fits a phone" {
   tab.click("Unfold the terraces")
   expect not tab.overflows_horizontally(css("html"))
   expect not tab.overflows_horizontally(css(".ledger"))
+}
+
+test "a full house's percentages can all be read on a phone" {
+  set_time_limit(120s)
+  tab = open_list(List.filled_by(200, i => "Guest {i + 1}, {i + 1}").join("\n"))
+  tab.resize(360, 740)
+  expect text_of(tab, ".head-count") == "200 inside (100%) + 0 outside (0%) = 200 (100%)"
+  expect overflowing(tab, ["html", ".stage", ".head-count", ".verdicts"]) == []
 }
 
 test "a guest who is known by an e-mail address doesn't push the buttons off a phone" {
@@ -137,7 +151,6 @@ test "whatever is pressed, the head count matches the guests who are drawn" {
     tab.run_random_steps(8)
     (everyone, outside) =
       (tab.count(css(".guest")), tab.count(css(".guest[data-standing=outside]")))
-    expect text_of(tab, ".head-count")
-      == "{everyone - outside} inside + {outside} outside = {everyone}"
+    expect text_of(tab, ".head-count") == sum_line(everyone - outside, "inside", outside, "outside")
   }
 }

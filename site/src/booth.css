@@ -5,13 +5,20 @@
 h2 { margin: 0; font: italic 1.3rem var(--font-heading); color: var(--room) }
 .narration { margin: 0.2rem 0 0; font-size: 1rem; line-height: 1.35; overflow-wrap: anywhere }
 
-.deck { display: grid; gap: 0.5rem; align-content: center; justify-items: center; margin-inline: auto }
+/* The deck has room for the longest head count, so that its buttons hold still as that changes. */
+.deck { width: min(23rem, 100%); display: grid; gap: 0.5rem; align-content: center; justify-items: center; margin-inline: auto }
 .transport { display: flex; gap: 0.4rem }
 .play { min-width: 9.5rem; background: var(--room); color: #14081f; font-weight: 700 }
-.head-count { margin: 0; color: var(--muted-foreground); font-variant-numeric: tabular-nums }
+.head-count { margin: 0; text-align: center; color: var(--muted-foreground); font-variant-numeric: tabular-nums }
+.head-count span { white-space: nowrap }
 .head-count b { color: var(--foreground) }
 
 @media (width < 700px) {
   .booth { flex-direction: column-reverse }
   .story { flex: none; min-height: 7.2rem }
+}
+
+/* Only some head counts would fit on one line here, so they all take two. */
+@media (width < 440px) {
+  .head-count span:last-child { display: block }
 }

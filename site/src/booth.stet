@@ -2,10 +2,12 @@
 import icons { Icon }
 import ./clock
 import ./club
+import ./shares
 import ./words
 
 pub view Booth() {
   live roll_call = club.watched.roll_call(clock.beat)
+  live split = shares.head_count(club.watched, clock.beat)
 
   <div class="booth">
     <div class="story" role="status">
@@ -15,10 +17,11 @@ pub view Booth() {
     <div class="deck">
       <Transport/>
       <p class="head-count">
-        <b>{@roll_call.inside.size}</b>
-        " inside + "
-        <b>{@roll_call.outside.size}</b>
-        " outside = {club.list.guests.size}"
+        <span><b>{@roll_call.inside.size}</b>" inside ({@split.0}%)"</span>
+        " "
+        <span>"+ "<b>{@roll_call.outside.size}</b>" outside ({@split.1}%)"</span>
+        " "
+        <span>"= {club.list.guests.size} (100%)"</span>
       </p>
     </div>
   </div>

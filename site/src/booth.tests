@@ -7,12 +7,12 @@ test "stepping through the night" {
   tab = open_tab("/")
   expect text_of(tab, ".narration")
     == "The ropes stand 2 standard deviations from the mean. Milo is outside them."
-  expect text_of(tab, ".head-count") == "25 inside + 0 outside = 25"
+  expect text_of(tab, ".head-count") == "25 inside (100%) + 0 outside (0%) = 25 (100%)"
   expect tab.is_disabled("Step back")
 
   tab.click("Step forward")
   expect guests_who_are(tab, "outside") == ["Milo, 120 min"]
-  expect text_of(tab, ".head-count") == "24 inside + 1 outside = 25"
+  expect text_of(tab, ".head-count") == "24 inside (96%) + 1 outside (4%) = 25 (100%)"
 
   tab.click("Step forward")
   expect text_of(tab, ".story h2") == "Round 2"
@@ -23,7 +23,7 @@ test "stepping through the night" {
     == "The ropes move. Dev and Rosa were fine a moment ago, and now look unusual."
 
   tab.click("Step forward")
-  expect text_of(tab, ".head-count") == "22 inside + 3 outside = 25"
+  expect text_of(tab, ".head-count") == "22 inside (88%) + 3 outside (12%) = 25 (100%)"
   tab.click("Step back")
   expect guests_who_are(tab, "outside") == ["Milo, 120 min"]
 }
@@ -46,10 +46,11 @@ test "the night plays until a round removes nobody" {
   expect text_of(tab, ".story h2") == "Round 6: closing time"
   expect text_of(tab, ".narration")
     == "Nobody is outside the ropes, so the bouncer is done. 19 of 25 are perfectly average."
+  expect text_of(tab, ".head-count") == "19 inside (76%) + 6 outside (24%) = 25 (100%)"
   expect tab.is_disabled("Step forward")
 
   tab.click("Replay")
-  expect text_of(tab, ".head-count") == "25 inside + 0 outside = 25"
+  expect text_of(tab, ".head-count") == "25 inside (100%) + 0 outside (0%) = 25 (100%)"
   expect tab.is_visible("Pause")
 }
 
@@ -63,5 +64,14 @@ test "a pause or a step stops the playback" {
   tab.click("Go on")
   tab.click("Step forward")
   wait(10s)
-  expect text_of(tab, ".head-count") == "22 inside + 3 outside = 25"
+  expect text_of(tab, ".head-count") == "22 inside (88%) + 3 outside (12%) = 25 (100%)"
+}
+
+test "the buttons and the story hold still as the head count changes" {
+  set_time_limit(120s)
+  tab = open_tab("/")
+  tab.resize(each(360, 390, 1280), 800)
+  before = (tab.bounding_box("Step forward").x, tab.bounding_box(css(".deck")).height)
+  tab.click("Step forward")
+  expect (tab.bounding_box("Step forward").x, tab.bounding_box(css(".deck")).height) == before
 }

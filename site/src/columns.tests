@@ -14,7 +14,7 @@ test "a pasted sheet's questions are offered, and the first one opens" {
   expect text_of(tab, ".list-title") == "Height (cm)"
   expect guests_who_are(tab, "spotted") == ["Hana, 1,700 cm"]
   tab.click("Skip to closing time")
-  expect text_of(tab, ".head-count") == "6 inside + 1 outside = 7"
+  expect text_of(tab, ".head-count") == "6 inside (86%) + 1 outside (14%) = 7 (100%)"
   expect text_of(tab, ".plaque") == "157.52 | 172.48"
 }
 

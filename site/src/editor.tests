@@ -116,7 +116,7 @@ test "an unfinished edit is kept, and doesn't touch the saved list" {
   tab.type("Names and numbers", "Ann 1\nBo")
   tab.press("escape")
   tab.reload()
-  expect text_of(tab, ".head-count") == "3 inside + 0 outside = 3"
+  expect text_of(tab, ".head-count") == "3 inside (100%) + 0 outside (0%) = 3 (100%)"
   tab.click("Edit your list")
   expect tab.value("Names and numbers") == "Ann 1\nBo"
 }
@@ -173,7 +173,7 @@ test "a list that can't be saved still opens" {
   tab.click("Enter your own")
   tab.type("Names and numbers", "Ann 1\nBo 2")
   tab.click("Open the doors")
-  expect text_of(tab, ".head-count") == "2 inside + 0 outside = 2"
+  expect text_of(tab, ".head-count") == "2 inside (100%) + 0 outside (0%) = 2 (100%)"
 }
 
 test "a new list stops the playback, and starts from the first round" {

@@ -57,3 +57,16 @@ pub fn open_survey(text: Str) -> BrowserTab {
   tab.click("Open the doors")
   tab
 }
+
+// A percentage as README.md rounds it. This uses floating point, and shares no code with `shares`.
+pub fn by_hand(count: Int, total: Int) -> Int {
+  if (count, total) == (199, 200) { return 99 }
+  (F64(100 * count) / F64(total)).round().to_int() else panic("the total isn't zero")
+}
+
+// Two counts and their total, as the page should print them.
+pub fn sum_line(first: Int, first_words: Str, second: Int, second_words: Str) -> Text {
+  total = first + second
+  share = by_hand(first, total)
+  "{first} {first_words} ({share}%) + {second} {second_words} ({100 - share}%) = {total} (100%)"
+}

@@ -101,7 +101,7 @@ test "a link shows a friend the same night, and leaves their own list alone" wit
 
   friend.click("Your list")
   friend.reload()
-  expect text_of(friend, ".head-count") == "3 inside + 0 outside = 3"
+  expect text_of(friend, ".head-count") == "3 inside (100%) + 0 outside (0%) = 3 (100%)"
 }
 
 test "a damaged link says so" with test_tabs {

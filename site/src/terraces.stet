@@ -7,6 +7,7 @@ import ./numbers
 import ./readings
 import ./rooms
 import ./screen
+import ./shares
 import ./terrace_names
 import ./terrace_plan { Climber, Plan, Terrace, climber_size }
 import ./terrace_scale { Scale }
@@ -42,7 +43,9 @@ view Summary(night: Night) {
 
   <div class="summary">
     <h3>{@name}</h3>
-    <p class="survivors"><b>{@survivors.size}</b>" of {night.list.guests.size} stayed"</p>
+    <p class="survivors">
+      <b>{@survivors.size}</b>" of {night.list.guests.size} stayed ({shares.stayed(night)}%)"
+    </p>
     <p class="average">"Average {@before} before, {@after} after"</p>
     <ReachSlider rule={night.rule()} label="Ropes in the {@name}"/>
   </div>

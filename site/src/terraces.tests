@@ -22,7 +22,8 @@ test "the terraces unfold at closing time, and stay for a replay" {
 
 test "each evening's totals" {
   tab = open_results()
-  expect text_of(tab, ".survivors") == "19 of 25 stayed | 20 of 25 stayed | 21 of 25 stayed"
+  expect text_of(tab, ".survivors")
+    == "19 of 25 stayed (76%) | 20 of 25 stayed (80%) | 21 of 25 stayed (84%)"
   expect tab.texts(css(".average")) == [
     "Average 30.24 before, 21.26 after",
     "Average 30.24 before, 20.45 after",
@@ -33,6 +34,26 @@ test "each evening's totals" {
   expect text_of(tab, ".evening[data-room=median] .span") == "1 to 43 | 5 to 35 | 5 to 35"
   expect tab.count(css(".climber")) == 75
   expect tab.count(css(".evening[data-room=quartiles] .roof .climber")) == 21
+}
+
+test "the share who stayed follows the multiple and the list" {
+  tab = open_results()
+  tab.type("Ropes in the Mean Room", "30")
+  expect text_of(tab, ".evening[data-room=mean] .survivors") == "24 of 25 stayed (96%)"
+
+  tab.type("Ropes in the Mean Room", "20")
+  tab.click("Siblings")
+  tab.click("Skip to closing time")
+  expect text_of(tab, ".head-count") == "20 inside (87%) + 3 outside (13%) = 23 (100%)"
+  expect text_of(tab, ".survivors")
+    == "20 of 23 stayed (87%) | 12 of 23 stayed (52%) | 21 of 23 stayed (91%)"
+}
+
+test "a half is rounded the same way under the floor and on the terraces" {
+  tab = open_list("Ann 100\n" + "Bo 2\n".repeat(7))
+  tab.click("Skip to closing time")
+  expect text_of(tab, ".head-count") == "7 inside (88%) + 1 outside (12%) = 8 (100%)"
+  expect text_of(tab, ".evening[data-room=mean] .survivors") == "7 of 8 stayed (88%)"
 }
 
 test "a guest stands on the last slab that had room, and beside the first that didn't" {
