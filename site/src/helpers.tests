@@ -43,6 +43,20 @@ pub const class_sheet = """
   9:05,Ivo,,idk
   """
 
+pub const sheet_of_ten = """
+  Name,Height (cm),Commute (min)
+  Ada,160,10
+  Ben,162,12
+  Cleo,164,
+  Dev,166,14
+  Eve,168,16
+  Finn,,18
+  Gus,170,95
+  Hana,1700,20
+  Ivo,,idk
+  Jo,,
+  """
+
 // Leaves the editor open.
 pub fn paste_survey(text: Str) -> BrowserTab {
   tab = open_tab("/")

@@ -4,8 +4,11 @@ import ./lists
 import ./question { Question }
 import ./scenery
 import ./screen
+import ./shares
 
 pub view QuestionBar(question: Question) {
+  live split = shares.turnout(question)
+
   <div class="question-bar">
     if club.questions.size > 1 {
       <label>
@@ -21,10 +24,11 @@ pub view QuestionBar(question: Question) {
       <p class="whole-heading">{question.list.heading()}</p>
     }
     <p class="turnout">
-      <b>{question.came_in.size}</b>
-      " came in + "
-      <b>{question.absent().size}</b>
-      " didn't = {question.replies.size}"
+      <span><b>{question.came_in.size}</b>" came in ({@split.0}%)"</span>
+      " "
+      <span>"+ "<b>{question.absent().size}</b>" didn't ({@split.1}%)"</span>
+      " "
+      <span>"= {question.replies.size} (100%)"</span>
     </p>
   </div>
 }

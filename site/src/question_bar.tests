@@ -1,11 +1,13 @@
 import test_tabs { css, wait }
-import ./helpers { class_sheet, enter, guests_who_are, open_survey, text_of }
+import ./helpers {
+  class_sheet, enter, guests_who_are, open_survey, sheet_of_ten, sum_line, text_of,
+}
 
 with test_tabs
 
 test "those without an answer didn't come in, and are listed with what they wrote" {
   tab = open_survey(class_sheet)
-  expect text_of(tab, ".turnout") == "7 came in + 2 didn't = 9"
+  expect text_of(tab, ".turnout") == "7 came in (78%) + 2 didn't (22%) = 9 (100%)"
   expect text_of(tab, ".absentees li") == "Finn wrote “1.7 m” | Ivo gave no answer"
   expect tab.count(css(".guest")) == 7
 
@@ -13,9 +15,24 @@ test "those without an answer didn't come in, and are listed with what they wrot
   expect tab.count(css(".turnout, .absentees")) == 0
 }
 
+test "the turnout is a share of the rows, and the head count a share of those who came in" {
+  tab = open_survey(sheet_of_ten)
+  expect text_of(tab, ".turnout") == "7 came in (70%) + 3 didn't (30%) = 10 (100%)"
+  tab.click("Skip to closing time")
+  expect text_of(tab, ".head-count") == "6 inside (86%) + 1 outside (14%) = 7 (100%)"
+  expect text_of(tab, ".evening[data-room=mean] .survivors") == "6 of 7 stayed (86%)"
+}
+
+test "the turnout follows the question" {
+  tab = open_survey("A,B\n1,1\n" + ",2\n".repeat(7))
+  expect text_of(tab, ".turnout") == "1 came in (13%) + 7 didn't (87%) = 8 (100%)"
+  tab.type("Question", "B")
+  expect text_of(tab, ".turnout") == "8 came in (100%) + 0 didn't (0%) = 8 (100%)"
+}
+
 test "nothing is converted or guessed" {
   tab = open_survey("Height (cm)\n5'10\"\n170-175\nabout 170\n170 mm\n170")
-  expect text_of(tab, ".turnout") == "1 came in + 4 didn't = 5"
+  expect text_of(tab, ".turnout") == "1 came in (20%) + 4 didn't (80%) = 5 (100%)"
   expect tab.texts(css(".absentees li")) == [
     "Guest 1 wrote “5'10\"”",
     "Guest 2 wrote “170-175”",
@@ -92,7 +109,7 @@ test "whatever is pressed, those who came in and those who didn't add up to the 
   for _ in 0..8 {
     if tab.count(css(".turnout")) > 0 {
       (guests, absent) = (tab.count(css(".guest")), tab.count(css(".absentees li")))
-      expect text_of(tab, ".turnout") == "{guests} came in + {absent} didn't = {guests + absent}"
+      expect text_of(tab, ".turnout") == sum_line(guests, "came in", absent, "didn't")
     }
 
     tab.run_random_steps(6)

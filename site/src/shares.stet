@@ -1,5 +1,6 @@
 // Head counts as whole percentages.
 import ./night { Beat, Night }
+import ./question { Question }
 
 // The percentage is less than one point from the exact share.
 spec fn is_close(share: Int, count: Int, total: Int) -> Bool {
@@ -31,4 +32,9 @@ pub fn head_count(night: Night, beat: Beat) -> (Int, Int) {
 // The share of the guests who stayed all night.
 pub fn stayed(night: Night) -> Int {
   percent(night.evening.rounds[night.last_round()].crowd.size, night.list.guests.size)
+}
+
+// The shares of a survey's rows that came in and that didn't.
+pub fn turnout(question: Question) -> (Int, Int) {
+  of_two(question.came_in.size, question.absent().size)
 }
