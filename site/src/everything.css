@@ -2,7 +2,7 @@
 .lead { margin: 0; color: var(--muted-foreground) }
 .lead b { color: var(--room) }
 
-.groups { display: grid; grid-template-columns: repeat(auto-fit, minmax(14rem, 1fr)); gap: 0.75rem }
+.groups { display: grid; grid-template-columns: repeat(auto-fit, minmax(18rem, 1fr)); gap: 0.75rem }
 .group {
   display: grid;
   grid-template-columns: auto minmax(0, 1fr);
@@ -14,6 +14,7 @@
   border-radius: 14px;
   background: var(--card);
 }
+.tally { white-space: nowrap }
 .group b { font-size: 2.2rem; line-height: 1 }
 .group h3 { margin: 0; font: 700 1rem var(--font-sans) }
 .group :is(p, ul) { grid-column: 1 / -1; margin: 0; color: var(--muted-foreground) }

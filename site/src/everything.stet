@@ -5,6 +5,7 @@ import ./club
 import ./fates { Fate }
 import ./night { Night }
 import ./rooms
+import ./shares
 
 data Person { row: Int, name: Text }
 Person is fields.Fields
@@ -18,6 +19,8 @@ pub view Everything() {
   live on_the_floor = fates.in_question(club.questions[club.asked], club.watched)
   live by_question = @as_entered[..club.asked] + [@on_the_floor] + @as_entered[club.asked + 1..]
   live groups = fates.groups(@by_question, @names.size)
+  live split =
+    shares.of_three(@groups.always_stayed.size, @groups.shown_the_door.size, @groups.rest.size)
 
   live people = List.filled_by(@names.size, row => Person { row, name: @names[row] })
   live columns = [data_table.column("name", "Guest")] + List.filled_by(
@@ -29,11 +32,22 @@ pub view Everything() {
   <section class="everything" data-room={club.room.name} aria-label="Average at everything">
     <p class="lead">"In the " <b>{rooms.name(club.room)}</b> ", at {rooms.formula(@policy)}."</p>
     <div class="groups">
-      <Group title="Stayed in every question" rows={@groups.always_stayed} names={@names}/>
-      <Group title="Shown the door at least once" rows={@groups.shown_the_door} names={@names}/>
+      <Group
+        title="Stayed in every question"
+        rows={@groups.always_stayed}
+        share={@split.0}
+        names={@names}
+      />
+      <Group
+        title="Shown the door at least once"
+        rows={@groups.shown_the_door}
+        share={@split.1}
+        names={@names}
+      />
       <Group
         title="Never shown the door, but missed a question"
         rows={@groups.rest}
+        share={@split.2}
         names={@names}
       />
     </div>
@@ -56,9 +70,9 @@ pub view Everything() {
 }
 
 // A name may have a comma in it, so each is set apart.
-view Group(title: Str, rows: [Int], names: [Text]) {
+view Group(title: Str, rows: [Int], share: Int, names: [Text]) {
   <div class="group">
-    <b>{rows.size}</b>
+    <span class="tally"><b>{rows.size}</b>" ({share}%)"</span>
     <h3>{title}</h3>
     if rows.is_empty() {
       <p>"Nobody"</p>

@@ -1,6 +1,6 @@
 import random
 import test_tabs { BrowserTab, css }
-import ./helpers { class_sheet, enter, open_survey, paste_survey, text_of }
+import ./helpers { class_sheet, enter, open_survey, paste_survey, sheet_of_ten, text_of }
 import ./model { model_exits }
 import ./ropes { Rule, Value }
 
@@ -50,6 +50,19 @@ test "they follow the multiples and any what-if" {
   tab.type("Question", "Height (cm)")
   tab.click("Unfold the terraces")
   expect tab.value("What if") == "1700" and text_of(tab, ".group b") == "4 | 2 | 3"
+}
+
+test "these groups are shares of the rows, and the rooms' groups are shares of the guests" {
+  tab = open_survey(sheet_of_ten)
+  tab.click("Unfold the terraces")
+  expect text_of(tab, ".group .tally") == "4 (40%) | 2 (20%) | 4 (40%)"
+  expect text_of(tab, ".verdict .tally") == "6 (86%) | 0 (0%) | 1 (14%)"
+
+  tab.type("Follow a guest", "Hana")
+  tab.type("What if", "172")
+  tab.press("enter")
+  expect text_of(tab, ".head-count") == "7 inside (100%) + 0 outside (0%) = 7 (100%)"
+  expect text_of(tab, ".group .tally") == "5 (50%) | 1 (10%) | 4 (40%)"
 }
 
 test "with one question there's no such table, and nor is there for a list" {
@@ -112,6 +125,8 @@ test "in the watched room, every fate is the one that the textbook gives" {
   stayed = expected.count(row => row.all(fate => fate == "Stayed"))
   out = expected.count(row => row.any(fate => fate.starts_with("Out")))
   expect text_of(tab, ".group b") == "{stayed} | {out} | {10 - stayed - out}"
+  expect tab.texts(css(".group .tally"))
+    == [stayed, out, 10 - stayed - out].map(count => "{count} ({10 * count}%)")
 }
 
 test "the largest sheet opens, and fits a phone" {

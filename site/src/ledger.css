@@ -1,4 +1,4 @@
-.verdicts { display: grid; grid-template-columns: repeat(auto-fit, minmax(14rem, 1fr)); gap: 0.75rem }
+.verdicts { display: grid; grid-template-columns: repeat(auto-fit, minmax(18rem, 1fr)); gap: 0.75rem }
 .verdict {
   display: grid;
   grid-template-columns: auto minmax(0, 1fr);
@@ -9,7 +9,8 @@
   border-radius: 14px;
   background: var(--card);
 }
-.verdict b { grid-row: span 2; align-self: center; font-size: 2.2rem; line-height: 1 }
+.tally { grid-row: span 2; align-self: center; white-space: nowrap }
+.verdict b { font-size: 2.2rem; line-height: 1 }
 .verdict h3 { margin: 0; font: 700 1rem var(--font-sans) }
 .verdict p { margin: 0; color: var(--muted-foreground); overflow-wrap: anywhere }
 

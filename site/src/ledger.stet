@@ -6,10 +6,13 @@ import ./club
 import ./comparison { Row }
 import ./rooms
 import ./ropes { Rule }
+import ./shares
 import ./words
 
 pub view Ledger() {
   live agreement = comparison.agreement(club.nights)
+  live split =
+    shares.of_three(@agreement.everywhere.size, @agreement.disputed.size, @agreement.nowhere.size)
   live columns = [
     data_table.column("name", "Guest"),
     data_table.column("value", "Value", numeric: true),
@@ -17,9 +20,9 @@ pub view Ledger() {
   live table = data_table.table(comparison.rows(club.nights), row => "{row.guest}", @columns)
 
   <div class="verdicts">
-    <Verdict title="Average in every room" guests={@agreement.everywhere}/>
-    <Verdict title="It depends who's asking" guests={@agreement.disputed}/>
-    <Verdict title="Unusual in every room" guests={@agreement.nowhere}/>
+    <Verdict title="Average in every room" guests={@agreement.everywhere} share={@split.0}/>
+    <Verdict title="It depends who's asking" guests={@agreement.disputed} share={@split.1}/>
+    <Verdict title="Unusual in every room" guests={@agreement.nowhere} share={@split.2}/>
   </div>
   <data_table.Table table={@table} label="Every guest's fate" class="ledger" cards={false}>
     view cell(row, field) { <Cell row={row} field={field}/> }
@@ -35,9 +38,9 @@ fn download() {
   Files.download(File([comparison.to_csv(club.nights, club.question)], "average-club.csv"))
 }
 
-view Verdict(title: Str, guests: [Int]) {
+view Verdict(title: Str, guests: [Int], share: Int) {
   <div class="verdict">
-    <b>{guests.size}</b>
+    <span class="tally"><b>{guests.size}</b>" ({share}%)"</span>
     <h3>{title}</h3>
     <p>{words.names(club.watched, guests)}</p>
   </div>

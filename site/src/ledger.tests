@@ -10,6 +10,18 @@ test "the rooms disagree about Gus and Ivo" {
     == "Quinn, Lena, Cleo and 16 others | Gus and Ivo | Uma, Dev, Rosa and Milo"
 }
 
+test "the groups' percentages follow the multiples and the list" {
+  tab = open_results()
+  expect text_of(tab, ".verdict .tally") == "19 (76%) | 2 (8%) | 4 (16%)"
+  tab.type("Ropes in the Mean Room", "30")
+  expect text_of(tab, ".verdict .tally") == "20 (80%) | 4 (16%) | 1 (4%)"
+
+  tab.type("Ropes in the Mean Room", "20")
+  tab.click("Siblings")
+  tab.click("Unfold the terraces")
+  expect text_of(tab, ".verdict .tally") == "12 (52%) | 9 (39%) | 2 (9%)"
+}
+
 test "the table starts with the first to leave the Mean Room, and sorts values as numbers" {
   tab = open_results()
   cells = tab.texts(css(".ledger td"))

@@ -23,6 +23,19 @@ pub fn of_two(first: Size, second: Size) -> (Int, Int) {
   (share, 100 - share)
 }
 
+// The first group is often just one room's survivors, and the last another room's leavers. Rounding
+// the running totals gives them the percentages that they have in those rooms.
+pub fn of_three(first: Size, second: Size, third: Size) -> (Int, Int, Int) {
+  require first + second + third >= 1
+
+  total = first + second + third
+  share = percent(first, total)
+
+  // When 199 of 200 is rounded down, the difference alone can be a whole point short.
+  middle = max(percent(first + second, total) - share, 100 * second / total)
+  (share, middle, 100 - share - middle)
+}
+
 // The shares of the guests who are inside and outside.
 pub fn head_count(night: Night, beat: Beat) -> (Int, Int) {
   roll_call = night.roll_call(beat)

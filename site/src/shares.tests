@@ -13,3 +13,23 @@ test "the first of two is rounded as it would be by hand, for every size of list
     }
   }
 }
+
+test "the middle of three groups takes up the slack" {
+  expect of_three(1, 1, 1) == (33, 34, 33) and of_three(4, 1, 1) == (67, 16, 17)
+  expect of_three(7, 0, 1) == (88, 0, 12) and of_three(0, 0, 1) == (0, 0, 100)
+  expect of_three(199, 0, 1) == (99, 0, 1) and of_three(198, 1, 1) == (99, 0, 1)
+  expect of_three(1, 198, 1) == (1, 99, 0)
+}
+
+test "a larger group never has a smaller percentage, for every size of list" {
+  set_time_limit(120s)
+  for total in 1..=200 {
+    for a in 0..=total {
+      for b in 0..=total - a {
+        c = total - a - b
+        (x, y, z) = of_three(a, b, c)
+        expect (a - b) * (x - y) >= 0 and (b - c) * (y - z) >= 0 and (a - c) * (x - z) >= 0
+      }
+    }
+  }
+}
