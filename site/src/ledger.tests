@@ -1,5 +1,5 @@
 import test_tabs { css }
-import ./helpers { class_sheet, open_list, open_results, open_survey, text_of }
+import ./helpers { class_sheet, enter, open_list, open_results, open_survey, text_of }
 
 with test_tabs
 
@@ -20,6 +20,18 @@ test "the groups' percentages follow the multiples and the list" {
   tab.click("Siblings")
   tab.click("Unfold the terraces")
   expect text_of(tab, ".verdict .tally") == "12 (52%) | 9 (39%) | 2 (9%)"
+}
+
+test "a name with a comma is quoted in the narration and the groups, but not the table or file" {
+  tab = open_list("Ada 10\nBen 11\nDev 12\nLee, Cleo, 90\nNg, Jo, 95")
+  enter(tab, "median")
+  expect text_of(tab, ".narration").ends_with(". “Lee, Cleo” and “Ng, Jo” are outside them.")
+  expect text_of(tab, ".verdict .tally") == "3 (60%) | 2 (40%) | 0 (0%)"
+  expect text_of(tab, ".verdict p") == "Ada, Ben and Dev | “Lee, Cleo” and “Ng, Jo” | Nobody"
+  expect text_of(tab, ".ledger td:first-child") == "Lee, Cleo | Ng, Jo | Ada | Ben | Dev"
+
+  tab.click("Download as CSV")
+  expect tab.downloads()[0].text().lines()[4] == `"Lee, Cleo",90,Stayed,Out in round 1,Stayed`
 }
 
 test "the table starts with the first to leave the Mean Room, and sorts values as numbers" {

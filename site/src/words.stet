@@ -7,7 +7,7 @@ const most_names = 4
 
 // Names a few guests, as in "Ann, Bo and Cy", and counts any more.
 pub fn names(night: Night, guests: [Int]) -> Text {
-  var parts = guests.map(guest => night.list.guests[guest].name)
+  var parts = guests.map(guest => set_apart(night.list.guests[guest].name))
   if parts.size > most_names {
     parts.truncate(most_names - 1)
     parts.push("{guests.size - parts.size} others")
@@ -15,6 +15,30 @@ pub fn names(night: Night, guests: [Int]) -> Text {
 
   last = parts.pop() else return "Nobody"
   if parts.is_empty() { last } else { "{parts.join(", ")} and {last}" }
+}
+
+const quotation_marks: List<(Text, Text)> = [
+  ("“", "”"), ("\"", "\""), ("‘", "’"), ("'", "'"), ("«", "»"),
+]
+
+// Without quotation marks, "Lee, Cleo" would read as two people.
+fn set_apart(name: Str) -> Text {
+  if not name.has(',') { return name }
+  if quotation_marks.any(((open, close)) => is_between(name, open, close)) { return name }
+  "“{name}”"
+}
+
+// One pair of marks has to hold the whole name, which isn't so in “Al” Lee, “Bo”.
+fn is_between(name: Str, open: Str, close: Str) -> Bool {
+  inner = name.strip_prefix(open)?.strip_suffix(close) else return false
+  var depth = 0
+  for word in inner.replace(",", " ").words() {
+    if word.starts_with(open) { depth += 1 }
+    if word.ends_with(close) { depth -= 1 }
+    if depth < 0 { return false }
+  }
+
+  true
 }
 
 // Picks the form of a verb that agrees with these guests.

@@ -16,6 +16,25 @@ test "four guests are all named, and of five or more the rest are counted" {
   ]
 }
 
+test "a name with a comma is put in quotation marks" {
+  name = each("Lee, Cleo", "Lee,Cleo", "Lee, “Cleo”", "“Lee, Cleo", "“Al” Lee, “Bo”", `"Lee","Bo"`)
+  expect set_apart(name) == "“{name}”"
+}
+
+test "a name is left alone if it has no comma, or is in quotation marks already" {
+  name = each(
+    "Cleo Lee",
+    "“Lee, Cleo”",
+    `"Lee, Cleo"`,
+    "‘Lee, Cleo’",
+    "'O'Brien, Pat'",
+    "« Lee, Cleo »",
+    "“Lee, “CJ” Cleo”",
+    `"Lee, "CJ" Cleo"`,
+  )
+  expect set_apart(name) == name
+}
+
 // The number (top + sign × √(square / divisor) / 200) / bottom, which is never worked out. It's
 // only compared with others, in whole numbers.
 data Exact { top: i128, bottom: i128, sign: i128 = 0, square: i128 = 0, divisor: i128 = 1 }
