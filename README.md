@@ -162,6 +162,15 @@ What's handed to the drawings:
 - The three groups under "Who survives which definition" add up to the list, and each guest is in
   the right one. The table has one row for each guest.
 
+The percentages:
+
+- Those of the head count, the terraces and the turnout are each less than one point from the exact
+  share of the guests or the rows. The head count's two add up to 100, and so do the turnout's.
+- At closing time, a room's share inside is the same under the floor as on its terraces.
+- In the head count, and the turnout of up to 200 rows, 0% means nobody and 100% means everyone.
+- Any three counts get percentages that add up to 100, each less than one point from its exact
+  share. That the page passes in each group's own count is only tested.
+
 Reading a list:
 
 - A list that's accepted has as many guests as it has lines that aren't blank. Which name and number
@@ -218,6 +227,10 @@ These are only **tested**:
 - That the page gives the rules the right list, multiples and step, and draws and prints their
   answers: the floor, the terraces, the narration, the figures and the table. Generated lists are
   stepped through on the page, and its guests and counts are compared with the floating-point version.
+- Which way a percentage is rounded, and that a larger group never has a smaller one. Every way to
+  split up to 200 people in two is compared with floating point, and every way to split them in three
+  is checked for order. The page's percentages are read back on generated lists and sheets.
+- Which names are put in quotation marks.
 - That each guest is drawn on the right side of the ropes. Drawings use floating point, so with very
   long numbers that's tested to a twentieth of a pixel.
 - That no name on the terraces covers a guest or other text, that the unnamed are counted, and that
@@ -251,8 +264,8 @@ It's all in site/src. `ropes`, `evening` and `night` have the rules and their cl
 longer lemmas in proofs/. `textbook` and model.tests check `ropes`, and words.tests checks
 `readings`, so they must share no code with what they check. `numbers` and `guest_list` read a list,
 and `grid`, `survey` and `question` read a survey sheet. `scene`, `terrace_plan`, `terrace_names`,
-`comparison`, `fates` and `words` work out what to show, as plain functions. `club`, `clock`, `lists`
-and `drag` hold the state, and `app` leads to the views.
+`comparison`, `fates`, `shares` and `words` work out what to show, as plain functions. `club`,
+`clock`, `lists` and `drag` hold the state, and `app` leads to the views.
 
 It uses Stet's look, icons, tabs, dialog, toasts, tooltips and data table. It leaves out these parts:
 

@@ -88,7 +88,8 @@ test "at every step, the page shows what the textbook gives" {
   ]
   expect tab.texts(css(".verdict b")) == groups.map(count => "{count}")
 
-  (first, first_two) = (by_hand(groups[0], values.size), by_hand(groups[0] + groups[1], values.size))
+  (first, first_two) =
+    (by_hand(groups[0], values.size), by_hand(groups[0] + groups[1], values.size))
   expect text_of(tab, ".verdict .tally")
     == "{groups[0]} ({first}%) | {groups[1]} ({first_two - first}%) | {groups[2]} ({100 - first_two}%)"
 }
