@@ -136,8 +136,9 @@ These are **proved**, for every list and every multiple in each room.
 
 The ropes:
 
-- They stand exactly where the formulas above put them. `textbook` states those again in exact
-  fractions, and the code is proved to agree about every value: inside, on a rope or outside.
+- Every number is inside, on a rope or outside exactly as the formulas above say. The proof uses a
+  separate copy of them in exact fractions, called `textbook`. The ropes' printed figures are only
+  tested.
 - A guest who is exactly on a rope stays for that round.
 - No round empties a room, and nobody is thrown out from between two guests who stay.
 - For the same crowd, a larger multiple never shuts out someone whom a smaller one admits.
@@ -158,16 +159,19 @@ What's handed to the drawings:
 
 - The floor has every guest once, with the standing that the night gives them.
 - The terraces have every guest once: at the round in which they left, or else on the roof.
-- Each leaver of a round of six or fewer has one label. Its words and its place are only tested.
+- The terraces name every leaver of a round of six or fewer, but only part of that is proved: laying
+  out a small round's names gives each leaver one label. That "small" means six or fewer, that the
+  labels reach the terraces, and their words and places are only tested.
 - The three groups under "Who survives which definition" add up to the list, and each guest is in
-  the right one. The table has one row for each guest.
+  the right one. The table has one row for each guest. The fates that it prints, and the CSV file,
+  are only tested.
 
 The percentages:
 
-- Those of the head count, the terraces and the turnout are each less than one point from the exact
-  share of the guests or the rows. The head count's two add up to 100, and so do the turnout's.
+- Each percentage under the floor, on the terraces or in a survey's turnout is less than one point
+  from the exact share. Inside and outside add up to 100, and so do came in and didn't.
 - At closing time, a room's share inside is the same under the floor as on its terraces.
-- In the head count, and the turnout of up to 200 rows, 0% means nobody and 100% means everyone.
+- Under the floor, and in a turnout of up to 200 rows, 0% means nobody and 100% means everyone.
 - Any three counts get percentages that add up to 100, each less than one point from its exact
   share. That the page passes in each group's own count is only tested.
 
@@ -175,26 +179,27 @@ Reading a list:
 
 - A list that's accepted has as many guests as it has lines that aren't blank. Which name and number
   each one gets is only tested.
-- Giving a number more decimals never changes it, and taking decimals away is refused.
+- Writing a number with as many decimals as the rest of its list never changes or rounds it.
 
 A typed what-if:
 
 - The list that it makes has exactly that number for that guest, and the same names and numbers
   otherwise. It keeps the entered list's decimals whenever they can hold it.
-- A number is turned down only if the list wouldn't fit with any count of decimals. Reading the
-  number from the field, naming the limit, and putting everyone back are only tested.
+- A number is turned down only if the list can't then be written in 12 digits and 9 decimals. Reading
+  the number from the field, naming the limit, and putting everyone back are only tested.
 
 A survey:
 
-- Each question has a reply for every row, from its own column. The column of names isn't a question.
-- Its guests are just the rows that answered, each with that row's name and exactly that number. So
-  its list has nobody who didn't come in. As in a typed list, its decimals are the most that any
-  answer has, and answers make a question whenever they all fit with those.
+- Each question takes every row's cell from its own column. The column of names isn't a question.
+- A question's guests are just the rows that answered, each with that row's name and exactly that
+  number. It has as many decimals as its most precise answer.
 - At every step, each row is exactly one of inside, outside or didn't come in.
 - A row's fate is "Didn't come in" just when it has no answer, and otherwise the one that the night
-  gives. The three groups add up to the rows, and each row is in the right one.
+  gives.
+- The three groups under "Who is average at everything" add up to the rows, and each row is in the
+  right one for its fates. That those come from the watched room, with any what-if, is only tested.
 - Reading the cells, the names, the units and the answers is only tested. So is that every column
-  with an answer is offered.
+  with an answer is offered, and can be ticked if its answers fit together.
 
 The **compiler checks** that the page's code sends no request and draws no link, and that just two
 small functions can change its address. It also checks that only the editor saves anything. So a
