@@ -57,3 +57,58 @@ These follow the rules in README.md, but could mislead a class. The page warns o
   198 (99%), 1 (0%) and 1 (1%).
 - **A saved list that's replaced can't be got back.** Open the doors on another list, and
   **Copy the saved list** has only the new one. The page doesn't ask first.
+
+## 2027-01-08, a second review, at 614732d
+
+I found no wrong count, rope or fate, no panic and no lost list. There are two small bugs, both
+numbers that are drawn partly hidden. The code hasn't changed, so the three above are still open.
+
+### What I tried
+
+All of it was on the released site, in Chromium.
+
+- 250 random typed lists of 1 to 60 guests, with random multiples and what-ifs, at 360 or 1280 pixels.
+  At each of 774 steps, the head count, the ropes, the narration's names and each guest's side of the
+  ropes agreed with a separate model. So did each guest's terrace, every page of the sorted table,
+  and the CSV file. I measured the terraces' text and the ropes' plaques too.
+- Dragging and scrolling by touch, changing rooms and lists during playback, a refused what-if,
+  switching questions with one half typed, and Back and Forward around a link.
+- About 20 more odd lists and sheets, and names that look like formulas in the CSV file.
+- A sheet of 1.2 MB, and a paste of 20,000 lines. Neither held up the page for two seconds.
+
+### Bugs, worst first
+
+1. **One rope's plaque covers the other's figure.** On a phone 360 or 390 pixels wide, press
+   **Savings** and then **Median Lounge**.
+   - The plaques should read −252.5 and 782.5, as the ropes do under the slider.
+   - The lower one shows only `−2` and part of a 5, so it looks like −25. In the Quartile Cellar,
+     −790 loses most of its 0. Longer numbers do it on a desktop too, as in the Median Lounge with
+     `89827689528`, `10226902288` and `10465173227`.
+2. **The terraces cut off the last number on their number line.** Enter the birth years `2007`,
+   `2009` and five lines of `2008`, and unfold the terraces, at either width.
+   - The line should end in 2,010, or leave that number off, as the floor does with one that doesn't fit.
+   - It reads 2,008, 2,009 and `2,01`. With `3000`, `4000`, `5000`, `6000` and `24000`, on a desktop,
+     35,000 loses nearly two digits.
+
+### For the owner to decide
+
+README.md allows these, but they could mislead a class. The page warns of none of them, though the
+editor does show its picks and its count of guests or rows.
+
+- **Taking a column out of a sheet drops the picks to its right.** Paste `Time,Name,Id,Weight,Height`,
+  `9:01,Ann,x,60,160`, `9:02,Bo,y,70,170`. Pick Id for the names, untick Weight, and open the doors.
+  Now paste it without Time, and open them again. The floor shows Ann's and Bo's weights by name.
+  README.md says that a pick lasts while its column keeps its heading, and not that it must keep its
+  place too. If this doesn't count as "another sheet", it's a bug.
+- **A heading can become a guest.** The editor invites two columns from a spreadsheet. As a list,
+  the headings `Name` and `Quiz 1`, with a tab between them, are a guest who scored 1, beside 78, 80
+  and 81. That moves the ropes. The other way round, a survey pasted without its headings loses its
+  first person: `Ada` and `160` become a question called "160".
+- **Ditto marks swallow rows.** In a sheet with tabs, under Name, Height and Town, give Ada, Ben, Cy,
+  Di and Ed a row each, with a lone `"` as Ben's town and as Di's. The sheet has three rows. Cy and
+  Di are neither guests nor under "Didn't come in".
+- **A sheet with semicolons can open with wrong numbers.** `Name;Height, m`, `Ada;1,68`, `Ben;1,7`
+  gives "Ada;1" 68 and "Ben;1" 7.
+- **A currency or percent sign isn't checked against the unit.** Under `Pay ($)`, each of `€5`, `£5`
+  and `5%` comes in as 5 $.
+- **A right-to-left name moves the minus sign.** The floor's tag for `שרה -15` shows `15−`.
