@@ -1,4 +1,4 @@
-import test_tabs { css, open_tab }
+import test_tabs { BrowserTab, css, open_tab }
 import ./helpers { class_sheet, guests_who_are, open_list, open_survey, paste_survey, text_of }
 
 with test_tabs
@@ -98,4 +98,92 @@ test "a list and a draft from before there were surveys still open" {
   expect guests_who_are(tab, "dancing") == ["Ann, 1 m", "Bo, 2 m"]
   tab.click("Edit your list")
   expect tab.value("Names and numbers") == "Ann 1\nBo"
+}
+
+const timed_sheet = "Time,Name,Id,Weight,Height\n9:01,Ann,x,60,160\n9:02,Bo,y,70,170"
+
+fn paste_again(tab: BrowserTab, text: Str) {
+  tab.click("Edit your list")
+  tab.type("Headings and rows", text)
+}
+
+test "a pick follows its heading, wherever that column now stands" {
+  (names, column, guests) =
+    each(("Id", "2", "x, 160 | y, 170"), ("None", "", "Guest 1, 160 | Guest 2, 170"))
+  tab = paste_survey(timed_sheet)
+  tab.type("Column of names", names)
+  tab.click("Weight 2 answers")
+  tab.click("Open the doors")
+  expect guests_who_are(tab, "dancing").join(" | ") == guests
+
+  paste_again(tab, "Name,Id,Weight,Height\nAnn,x,60,160\nBo,y,70,170")
+  tab.click("Open the doors")
+  expect guests_who_are(tab, "dancing").join(" | ") == guests
+
+  paste_again(tab, "Height,Age,Id,Weight,Name\n160,19,x,60,Ann\n170,20,y,70,Bo")
+  expect tab.value("Column of names") == column
+  expect text_of(tab, ".offer:has(:checked)") == "Height 2 answers | Age 2 answers"
+  expect not tab.is_checked("Weight 2 answers")
+  tab.click("Open the doors")
+  expect guests_who_are(tab, "dancing").join(" | ") == guests
+
+  paste_again(tab, "Pupil name,Shoe\nCy,38")
+  tab.click("Open the doors")
+  expect guests_who_are(tab, "on_rope") == ["Cy, 38"]
+}
+
+test "columns that share a heading are matched in order, from the left" {
+  tab = paste_survey("Time,Name,Score,Score\n9:01,Ann,1,2")
+  tab.click(css(".offer:first-of-type input"))
+  tab.type("Headings and rows", "Name,Score,Score\nAnn,1,2")
+  expect not tab.is_checked(css(".offer:first-of-type input"))
+  expect tab.is_checked(css(".offer:last-of-type input"))
+  tab.click("Open the doors")
+  expect guests_who_are(tab, "on_rope") == ["Ann, 2"]
+}
+
+test "a pick of no names stays with the column that it turned down, as others come and go" {
+  tab = paste_survey("Name,A,B\nAnn,1,2")
+  tab.type("Column of names", "None")
+  tab.type("Headings and rows", "Nickname,Name,A,B\nNan,Ann,1,2")
+  tab.click("A 1 answer")
+  tab.reload()
+  tab.click("Enter your own")
+  tab.type("Headings and rows", "Name,A,B\nAnn,1,2")
+  tab.click("Open the doors")
+  expect guests_who_are(tab, "on_rope") == ["Guest 1, 2"]
+}
+
+test "a look at “A list” changes no pick, even across a reload" {
+  tab = paste_survey("Name,Id,A,B\nAnn,x,1,2\nBo,y,2,3")
+  tab.click("A 2 answers")
+  tab.type("Column of names", "Id")
+  tab.click("Open the doors")
+  tab.click("Edit your list")
+  tab.click("A list")
+  if each(false, true) {
+    tab.reload()
+    tab.click("Edit your list")
+  }
+
+  tab.click("A survey sheet")
+  tab.click("Open the doors")
+  expect guests_who_are(tab, "dancing") == ["x, 2", "y, 3"]
+}
+
+test "picks that an earlier version saved still hold" {
+  (names, guest) = each(("1", "x, 2"), ("null", "Guest 1, 2"))
+  picks = `{"headings":["Name","Id","A","B"],"names":` + names + `,"unticked":[2]}`
+  sheet = `{"lines":"Name,Id,A,B\nAnn,x,1,2","survey":` + picks + "}"
+  tab = open_tab("/")
+  for key in ["own-list", "draft-list"] { tab.store(:local, key, sheet) }
+  tab.reload()
+  expect guests_who_are(tab, "on_rope") == [guest]
+
+  tab.click("Edit your list")
+  tab.click("A list")
+  tab.click("A survey sheet")
+  tab.type("Headings and rows", "A,B,Id,Name\n1,2,x,Ann")
+  tab.click("Open the doors")
+  expect guests_who_are(tab, "on_rope") == [guest]
 }
