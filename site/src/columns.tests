@@ -1,3 +1,4 @@
+import random
 import test_tabs { BrowserTab, css, open_tab }
 import ./helpers { class_sheet, guests_who_are, open_list, open_survey, paste_survey, text_of }
 
@@ -186,4 +187,101 @@ test "picks that an earlier version saved still hold" {
   tab.type("Headings and rows", "A,B,Id,Name\n1,2,x,Ann")
   tab.click("Open the doors")
   expect guests_who_are(tab, "on_rope") == [guest]
+}
+
+// README.md's rules for picks. It knows a column by a label such as "Score 2", for the second
+// under that heading, and never by its place.
+data Model { names: Text? = none, turned_down: Text? = none, unticked: List<Text> = [] }
+
+fn labels_of(headings: [Text]) -> List<Text> {
+  var seen = Map<Text, Int>(), labels = List<Text>()
+  for heading in headings {
+    seen.get_or_insert(heading, 0) += 1
+    labels.push("{heading} {seen.get(heading) else 0}")
+  }
+
+  labels
+}
+
+fn suggestion(labels: [Text]) -> Text? { labels.first_where(it => it.contains("ame")) }
+
+fn Model.under(self, labels: [Text]) -> Model {
+  unticked = @unticked.filter(label => labels.has(label))
+  if labels.any(label => label == @names or label == @turned_down) {
+    return Model { ..self, unticked }
+  }
+
+  Model { names: suggestion(labels), unticked }
+}
+
+// Every cell is a number, so that every column but the names' is offered.
+fn type_sheet(tab: BrowserTab, headings: [Text]) {
+  tab.type("Headings and rows", headings.join(",") + "\n" + headings.map(_ => Text("1")).join(","))
+}
+
+type Action = paste | pick_names | pick_none | tick | look_at_list | copy_floor | reload | open
+
+test "whatever is done in the editor, only a pick changes what was picked for a column" {
+  set_time_limit(120s)
+  var rng = random.new(each(0..12))
+  var pool: List<Text> = ["Name", "Name", "Nickname", "Id", "Score", "Score"]
+  var headings = copy pool, picked = Model {}
+  tab = paste_survey("")
+  type_sheet(tab, headings)
+  for _ in 0..30 {
+    labels = labels_of(headings)
+    model = picked.under(labels)
+    offered = labels.filter(label => label != model.names)
+    names = labels.find_where(label => label == model.names)
+    expect tab.value("Column of names") == if names is some(column) { "{column}" } else { "" }
+    for i, label in offered {
+      box = css(".offer:nth-of-type({i + 1}) input")
+      expect (label, tab.is_checked(box)) == (label, not model.unticked.has(label))
+    }
+
+    match if rng.below(3) == 0 { Action.paste } else { Action.all[rng.below(Action.all.size)] } {
+      :paste => {
+        rng.shuffle(edit pool)
+        headings = pool[rng.below(4)..]
+        type_sheet(tab, headings)
+      }
+      :pick_names => if labels.find("Id 1") is some(column) and column != names {
+        tab.type("Column of names", "Id")
+        picked = Model { names: "Id 1", unticked: model.unticked }
+      }
+      :pick_none => if names is not none {
+        tab.type("Column of names", "None")
+        picked = Model { turned_down: suggestion(labels), unticked: model.unticked }
+      }
+      :tick => {
+        i = rng.below(offered.size)
+        tab.click(css(".offer:nth-of-type({i + 1}) input"))
+        others = model.unticked.filter(label => label != offered[i])
+        is_ticked = others == model.unticked
+        picked = Model { ..model, unticked: if is_ticked { others + [offered[i]] } else { others } }
+      }
+      :look_at_list => {
+        tab.click("A list")
+        if rng.below(2) == 0 { reopen_editor(tab) }
+        tab.click("A survey sheet")
+      }
+      :copy_floor => {
+        tab.type("Headings and rows", "")
+        tab.click("Copy the list on the floor")
+        tab.click(if rng.below(2) == 0 { "A list" } else { "A survey sheet" })
+        tab.click("A survey sheet")
+        type_sheet(tab, headings)
+      }
+      :reload => reopen_editor(tab)
+      :open => if tab.is_enabled("Open the doors") {
+        tab.click("Open the doors")
+        tab.click("Edit your list")
+      }
+    }
+  }
+}
+
+fn reopen_editor(tab: BrowserTab) {
+  tab.reload()
+  tab.click(css(".list-bar .edit"))
 }

@@ -11,6 +11,25 @@ pub Picks is Json
 // A pick lasts while its column keeps its heading. So one heading can be mended without losing the
 // other picks, and another sheet starts afresh.
 fn Picks.under(self, headings: [Text]) -> Picks {
+  claim result.headings == headings
+
+  // A column is unticked just if it was before, and the names stay in their column.
+  claim every now in 0..headings.size {
+    result.unticked.has(now) == any was in @unticked { is_same_column(@headings, was, headings, now) }
+  }
+  claim every now in 0..headings.size {
+    if @names is some(was) and is_same_column(@headings, was, headings, now) { result.names == now }
+  }
+
+  // However the columns are shuffled, a heading that was hidden isn't shown, unless it has a twin.
+  claim every was in @unticked {
+    every now, heading in headings {
+      if @headings.get(was) == heading and is_only(@headings, was) and is_only(headings, now) {
+        result.unticked.has(now)
+      }
+    }
+  }
+
   kept = List
     .filled_by(headings.size, column => column)
     .filter(column => @headings.get(column) == headings[column])
@@ -23,6 +42,18 @@ fn Picks.under(self, headings: [Text]) -> Picks {
     names: if is_names_kept { @names } else { suggested },
     unticked: kept.filter(column => @unticked.has(column)),
   }
+}
+
+// Columns that share a heading are matched in order, from the left.
+spec fn is_same_column(before: [Text], was: Int, after: [Text], now: Int) -> Bool {
+  0 <= was < before.size
+    and 0 <= now < after.size
+    and before[was] == after[now]
+    and before[..was].count(it => it == before[was]) == after[..now].count(it => it == before[was])
+}
+
+spec fn is_only(headings: [Text], column: Int) -> Bool {
+  every other, heading in headings { other == column or headings.get(column) != heading }
 }
 
 pub fn Picks.with_tick(self, column: Int, is_ticked: Bool) -> Picks {
