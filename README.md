@@ -116,6 +116,12 @@ or without a space. Nothing else is converted or guessed. Every column with an a
 the names, is offered as a question, ticked at first. Each has its own decimals, and one whose
 answers don't fit together in 12 digits can't be ticked. The doors need a ticked question.
 
+**Picks.** A pick follows its heading, wherever that column now stands. Columns that share a heading
+are matched in order, from the left. A pick of no names turns down the first heading that then
+contains "name", and lasts while that column keeps its heading. A new heading starts afresh, and so
+do the names if their column is gone. A look at **A list** changes no pick, even across a reload, and
+nor does copying in a list. A copy of the saved survey has the picks that it was saved with.
+
 **On the floor.** The first ticked question opens, also after a reload. Switching questions starts
 the night over and drops what-ifs. It keeps the room, the multiples and, if they answered, the
 followed guest. Someone without an answer *didn't come in*. They're neither inside nor outside, set
@@ -190,6 +196,9 @@ A typed what-if:
 
 A survey:
 
+- Under new headings, a column is unticked just if it was before. The names stay with their column,
+  and a pick of no names stays with the one that it turned down. That the editor keeps the picks and
+  hands them on, and where the names start afresh, are only tested.
 - Each question takes every row's cell from its own column. The column of names isn't a question.
 - A question's guests are just the rows that answered, each with that row's name and exactly that
   number. It has as many decimals as its most precise answer.
@@ -224,7 +233,9 @@ These are only **tested**:
 - That a link gives back the same list, and a copy for the editor the same names and numbers. Both
   are tried on generated names and numbers, before and after what-ifs.
 - That a survey's link is the same whatever the other columns hold, and whoever didn't come in.
-- The editor's picks, and what a switch of questions keeps and drops.
+- That only a pick changes a pick. Random pastes, picks, reloads and looks at **A list** are compared
+  with a separate model.
+- What a switch of questions keeps and drops.
 - Saving and downloading a list, and that the editor leaves the saved one alone until you open the
   doors.
 - That each printed mean, median, quartile, spread and rope is the true one, correctly rounded.
@@ -259,7 +270,6 @@ These are only **tested**:
 - In a survey, a number that's too long by itself, such as a 13-digit id, isn't an answer.
 - Spaces around a quoted cell are allowed. A first line of only commas isn't blank, so it's a line
   of empty headings.
-- A pick in the editor lasts while its column keeps its heading, so another sheet starts afresh.
 - A survey can have a name that a typed line can't, such as `Room 4, 12`. A link keeps it exactly. A
   copy for the editor puts it in quotation marks, and if that isn't enough, its marks become spaces.
 

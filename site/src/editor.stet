@@ -17,6 +17,14 @@ const survey_example = "Name,Height (cm),Commute (min)\nAda,160,10\nBen,162 cm,1
 // What's half typed outlasts a slip of the Escape key, and a reload too.
 live draft = storage.slot("draft-list", Sheet {})
 
+// A list has no picks, so a survey's wait here while the draft is a list.
+live set_aside = storage.slot("draft-picks", Picks {})
+
+fn replace_draft(sheet: Sheet) {
+  if @draft.value.survey is some(picks) { @set_aside.set(picks) }
+  @draft.set(sheet)
+}
+
 pub view Editor(on.close) {
   live sheet = @draft.value
   live is_survey = @sheet.survey is not none
@@ -29,14 +37,14 @@ pub view Editor(on.close) {
         <button
           type="button"
           aria-pressed={not @is_survey}
-          on.click={@draft.change(it => it.survey = none)}
+          on.click={replace_draft(Sheet { ..@sheet, survey: none })}
         >
           "A list"
         </button>
         <button
           type="button"
           aria-pressed={@is_survey}
-          on.click={@draft.change(it => it.survey = it.survey else Picks {})}
+          on.click={replace_draft(Sheet { ..@sheet, survey: @sheet.survey else @set_aside.value })}
         >
           "A survey sheet"
         </button>
@@ -88,11 +96,11 @@ pub view Editor(on.close) {
         // These fill only an empty box, so that they can't wipe out a list that's half typed.
         if @sheet.lines.is_blank() {
           if lists.own_sheet is some(saved) {
-            <button type="button" class="ghost" on.click={@draft.set(saved)}>
+            <button type="button" class="ghost" on.click={replace_draft(saved)}>
               "Copy the saved list"
             </button>
           }
-          <button type="button" class="ghost" on.click={@draft.set(floor_sheet())}>
+          <button type="button" class="ghost" on.click={replace_draft(floor_sheet())}>
             "Copy the list on the floor"
           </button>
         }

@@ -5,20 +5,39 @@ import ./grid { Grid }
 import ./question { Heading, Question, Reply }
 
 // What was picked in the editor, and under which headings. Columns are counted from 0.
-pub data Picks { headings: List<Text> = [], names: Int? = none, unticked: List<Int> = [] }
+pub data Picks {
+  headings: List<Text> = [],
+  names: Int? = none,
+  unticked: List<Int> = [],
+  // A pick of no names turns down the column that's suggested at the time. Under later headings
+  // another may come first, so `under` notes here which it was.
+  turned_down: Int? = none,
+}
+
 pub Picks is Json
 
-// A pick lasts while its column keeps its heading. So one heading can be mended without losing the
-// other picks, and another sheet starts afresh.
+// A pick follows its heading, wherever that column now stands. So columns can be mended, moved or
+// taken out without losing the other picks, and another sheet starts afresh.
 fn Picks.under(self, headings: [Text]) -> Picks {
   claim result.headings == headings
 
   // A column is unticked just if it was before, and the names stay in their column.
   claim every now in 0..headings.size {
-    result.unticked.has(now) == any was in @unticked { is_same_column(@headings, was, headings, now) }
+    result.unticked.has(now)
+      == any was in @unticked { is_same_column(@headings, was, headings, now) }
   }
+
   claim every now in 0..headings.size {
     if @names is some(was) and is_same_column(@headings, was, headings, now) { result.names == now }
+  }
+
+  // A pick of no names lasts as long as the column that it turned down.
+  claim every now in 0..headings.size {
+    if @names is none
+        and (@turned_down else suggested(@headings)) is some(was)
+        and is_same_column(@headings, was, headings, now) {
+      result.names is none and result.turned_down == now
+    }
   }
 
   // However the columns are shuffled, a heading that was hidden isn't shown, unless it has a twin.
@@ -30,18 +49,37 @@ fn Picks.under(self, headings: [Text]) -> Picks {
     }
   }
 
-  kept = List
-    .filled_by(headings.size, column => column)
-    .filter(column => @headings.get(column) == headings[column])
-  suggested = headings.find_where(heading => unicode.lower(heading).contains("name"))
+  var picks = Picks { headings, unticked: @unticked.filter_map(was => @follow(was, headings)) }
 
-  // Picking no names turns down the suggested column, so it lasts as long as that one does.
-  is_names_kept = (@names else suggested) is some(column) and kept.has(column)
-  Picks {
-    headings,
-    names: if is_names_kept { @names } else { suggested },
-    unticked: kept.filter(column => @unticked.has(column)),
+  if @names is some(was) {
+    picks.names = @follow(was, headings)
+  } else if (@turned_down else suggested(@headings)) is some(was) {
+    picks.turned_down = @follow(was, headings)
   }
+
+  if picks.names is none and picks.turned_down is none { picks.names = suggested(headings) }
+  picks
+}
+
+fn suggested(headings: [Text]) -> Int? {
+  headings.find_where(heading => unicode.lower(heading).contains("name"))
+}
+
+// Where a column stands under these headings, or none if it's gone.
+fn Picks.follow(self, was: Int, headings: [Text]) -> Int? {
+  claim every now: Int {
+    (result == now) == is_same_column(@headings, was, headings, now)
+  }
+
+  heading = try @headings.get(was)
+  var twins_before = @headings[..was].count(it => it == heading)
+  for now, other in headings {
+    if other != heading { continue }
+    if twins_before == 0 { return now }
+    twins_before -= 1
+  }
+
+  none
 }
 
 // Columns that share a heading are matched in order, from the left.

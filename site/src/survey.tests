@@ -55,7 +55,8 @@ test "a pick lasts while its column keeps its heading" {
 
   nameless = Picks { ..picks, names: none }
   expect nameless.under(["Name", "C"]).names is none
-  expect nameless.under(["C", "Name"]).names == 1
+  expect nameless.under(["C", "Name"]).names is none
+  expect nameless.under(["Who", "Surname"]).names == 1
 }
 
 test "saved picks that don't fit the sheet do no harm" (picks: Picks) {
