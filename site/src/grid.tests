@@ -61,6 +61,9 @@ fn model_rows(text: Str, divider: u8) -> (List<Text>, Int?) {
     is_quoted = text.bytes.get(at) == '"'
     if is_quoted {
       at += 1
+      var next = at
+      while next < text.size and text[next] is ' ' | '\t' and text[next] != divider { next += 1 }
+      if next == text.size or text[next] == divider or text[next] == '\n' { return ([], line) }
       while text.bytes.get(at) != '"' or text.bytes.get(at + 1) == '"' {
         byte = text.bytes.get(at) else return ([], line)
         cell.push(if byte == '\n' { ' ' } else { byte })
@@ -109,5 +112,45 @@ test "every text of six characters is read as the rules say" {
   for code in 0..6.pow(6) {
     text = List.filled_by(6, place => Text(characters[code / 6.pow(place) % 6])).join("")
     expect (text, rows_or_line("A{Char(divider)}B\n{text}")) == (text, model_rows(text, divider))
+  }
+}
+
+// What someone might put in a cell. A bar stands for the sheet's divider.
+table Entry      | written: Str      | is_ditto: Bool {
+  word           | "York"            | false
+  nothing        | ""                | false
+  inches         | "5'10\""          | false
+  empty_quotes   | "\"\""            | false
+  quoted_space   | "\" \""           | false
+  quoted_quote   | "\"\"\"|\"\"|\""  | false
+  ends_divided   | " \"Lee|\" "      | false
+  ends_broken    | "\"Two\n\""       | false
+  three_lines    | "\"A|\n\"\"\n|\"" | false
+  ditto          | "\""              | true
+  spaced_ditto   | "  \"  "          | true
+  no_break_ditto | "\"\u{a0}"        | true
+}
+
+type People = List<(Entry, Entry)> where 1 <= it.size <= 6
+
+test "nobody vanishes: a sheet has everyone's row, or else names the first with a ditto mark" (
+  people: People,
+  has_tabs: Bool,
+  has_crlf: Bool,
+) {
+  var text = "Name|Town|Class", first_ditto: Int? = none
+  for i, (town, class) in people {
+    if first_ditto is none and (town.is_ditto or class.is_ditto) {
+      first_ditto = text.split('\n').list().size + 1
+    }
+
+    text.add("\nP{i}|{town.written}|{class.written}")
+  }
+
+  divided = text.replace("|", if has_tabs { "\t" } else { "," })
+  (rows, line) = rows_or_line(if has_crlf { divided.replace("\n", "\r\n") } else { divided })
+  expect line == first_ditto
+  if line is none {
+    expect rows.map(row => Text(row.cut('|').0)) == List.filled_by(people.size, i => "P{i}")
   }
 }
