@@ -106,6 +106,12 @@ Rows with nothing in them are ignored, and a short row ends in empty cells. A ro
 than headings, or a badly closed quote, refuses the sheet, by the line where that row starts. A
 sheet has 1 to 200 rows, and up to 30 columns.
 
+**Ditto marks.** An opening quote *stands alone* if only spaces, of any kind, come between it and the
+next divider or the end of its line. That refuses the sheet too, by the line where the row starts,
+and the page asks you to write out what a ditto mark stands for. So the limit is that a quoted cell
+can't begin with a divider or a line break. Any other may still run over several lines. A saved
+survey that's refused is kept, and the page asks you to mend it.
+
 **Names.** You pick the column of names, or none. At first it's the first heading that contains
 "name", in any case. A nameless fifth row is "Guest 5" in every question. Rows that share a name are
 different people.
@@ -227,7 +233,8 @@ These are only **tested**:
 - That a line is read as the rules above say, or else named. Every mix of each kind of word and
   separator is tried, for names of up to three words.
 - That a sheet's cells are read as the rules above say. Every text of six letters, spaces, dividers,
-  quotes and line breaks is compared with a separate reader.
+  quotes and line breaks is compared with a separate reader. Generated sheets with ditto marks and
+  quoted cells either keep everyone's row or are refused.
 - That a question's list is the one that its answers would give if they were typed, and that the
   page's table of fates agrees with the floating-point version. Both use generated answers.
 - That a link gives back the same list, and a copy for the editor the same names and numbers. Both

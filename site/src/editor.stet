@@ -156,6 +156,7 @@ fn explain_grid(refusal: grid.Refusal) -> Text {
       "A sheet can have {grid.max_columns} columns, and this one has {count}."
     :extra_cells(line, cells, headings) => "Line {line} has {cells} cells, under {headings.with_noun("heading", "headings")}. If a comma or a tab is part of a cell, put that cell in double quotes."
     :bad_quote(line) => "Line {line} has a badly closed quote. A cell that begins with a double quote has to end with one, and any inside it are doubled."
+    :lone_quote(line) => "Line {line} has a double quote that stands alone. Write out what a ditto mark stands for. A quoted cell can't begin with what divides the cells, or with a line break."
   }
 }
 

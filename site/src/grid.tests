@@ -38,6 +38,20 @@ test "a bad row refuses the sheet, by the line where it starts" {
   expect read("\n\"Name,Height\nAnn,170") fails Refusal.bad_quote(2)
 }
 
+test "an opening quote that stands alone refuses the sheet, by the line where its row starts" {
+  expect read("A,B\n1,\"") fails Refusal.lone_quote(2)
+  expect read("A,B\n\",5'10\" tall") fails Refusal.lone_quote(2)
+  expect read("A,B\n\"x\ny\", \" \n1,\"") fails Refusal.lone_quote(2)
+  expect read("\nA\t\"\t\"\n1") fails Refusal.lone_quote(2)
+  expect cells_of("A\tB\n\",\"\t1") == ["A|B", ",|1"]
+}
+
+test "a quote that follows a byte-order mark opens the first heading" {
+  marks = "\u{feff}".repeat(each(1, 3))
+  expect read("{marks}\",\"\n1") fails Refusal.lone_quote(1)
+  expect cells_of("{marks}\"A,\",B\n1,2") == ["A,|B", "1|2"]
+}
+
 test "of two bad rows, the first is named" {
   expect read("A,B\n1,2,3\n\"4") fails Refusal.extra_cells(2, 3, 2)
 }
@@ -97,7 +111,7 @@ fn model_rows(text: Str, divider: u8) -> (List<Text>, Int?) {
 fn rows_or_line(text: Str) -> (List<Text>, Int?) {
   cells = cells_of(text) catch refusal {
     return match refusal {
-      :extra_cells(line, _, _) | :bad_quote(line) => ([], line)
+      :extra_cells(line, _, _) | :bad_quote(line) | :lone_quote(line) => ([], line)
       else => ([], none)
     }
   }

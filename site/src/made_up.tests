@@ -1,4 +1,5 @@
 // Generated lists, as a class could come by them: typed into the editor, and then played with.
+import unicode
 import ./grid
 import ./guest_list { GuestList, Origin, Sheet }
 import ./numbers { Places }
@@ -62,7 +63,8 @@ pub fn Surveyed.list(self) -> GuestList {
   Survey(cells, Picks {}).questions()[0].list
 }
 
-fn quoted(cell: Str) -> Text { "\"" + cell.replace("\"", "\"\"") + "\"" }
+// A quoted cell can't begin with a divider or a line break, and the reader would trim those anyway.
+fn quoted(cell: Str) -> Text { "\"" + unicode.trim(cell).replace("\"", "\"\"") + "\"" }
 
 pub fn after(take list: GuestList, what_ifs: [WhatIf]) -> GuestList {
   for what_if in what_ifs {
