@@ -1,5 +1,5 @@
 import test_tabs { BrowserTab, css, open_tab, wait }
-import ./helpers { enter, guests_who_are, open_list, text_of }
+import ./helpers { enter, guests_who_are, is_within, open_list, text_of }
 
 with test_tabs
 
@@ -131,4 +131,50 @@ test "the view holds still from a press to the end of the drag, and then closes 
   tab.pointer_up()
   wait(2s)
   expect_close_view(tab, 157.05, 178.95)
+}
+
+// This measures what the browser drew, so it covers the font too.
+fn expect_whole_numbers(tab: BrowserTab) {
+  wait(2s)
+  frame = tab.bounding_box(css(".floor"))
+  plaques = tab.bounding_boxes(css(".rope > rect"))
+  expect plaques[0].x + plaques[0].width <= plaques[1].x
+  for i, figure in tab.bounding_boxes(css(".plaque")) {
+    expect is_within(figure, plaques[i]) and is_within(figure, frame)
+  }
+
+  if tab.count(css(".floor .tick text")) == 0 { return }
+  numbers = tab.bounding_boxes(css(".floor .tick text"))
+  for number in numbers {
+    expect is_within(number, frame)
+    expect (numbers + plaques).filter(box => box.overlaps(number)) == [number]
+  }
+}
+
+test "both of the Savings' plaques can be read on a phone" {
+  set_time_limit(120s)
+  tab = open_tab("/")
+  tab.resize(each(360, 390), 740)
+  tab.click("Savings")
+  for (room, figures) in [("median", "−252.5 | 782.5"), ("quartiles", "−790 | 1,690")] {
+    enter(tab, room)
+    expect text_of(tab, ".plaque") == figures
+    expect_whole_numbers(tab)
+  }
+}
+
+test "so can long figures, at either edge" {
+  set_time_limit(120s)
+  (lines, figures) = each(
+    ("89827689528\n10226902288\n10465173227", "9,750,360,410 | 11,179,986,044"),
+    ("-89827689528\n-10226902288\n-10465173227", "−11,179,986,044 | −9,750,360,410"),
+    ("-999.999999999\n-999.999999999\n999", "−999.999999999 | −999.999999999"),
+  )
+  tab = open_list(lines)
+  enter(tab, "median")
+  for width in [360, 390, 1280] {
+    tab.resize(width, 740)
+    expect text_of(tab, ".plaque") == figures
+    expect_whole_numbers(tab)
+  }
 }

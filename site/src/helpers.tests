@@ -1,4 +1,4 @@
-import test_tabs { BrowserTab, css, open_tab }
+import test_tabs { BoundingBox, BrowserTab, css, open_tab }
 
 pub fn open_results() -> BrowserTab {
   tab = open_tab("/")
@@ -18,6 +18,13 @@ pub fn guests_who_are(tab: BrowserTab, standing: Str) -> List<Text> {
   }
 
   found.sorted()
+}
+
+pub fn is_within(box: BoundingBox, frame: BoundingBox) -> Bool {
+  frame.x <= box.x
+    and box.x + box.width <= frame.x + frame.width
+    and frame.y <= box.y
+    and box.y + box.height <= frame.y + frame.height
 }
 
 pub fn enter(tab: BrowserTab, room: Str) { tab.click(css(".door[data-room={room}]")) }
