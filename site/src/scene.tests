@@ -51,6 +51,7 @@ fn expect_true_scene(played: Night, beat: Beat, axis: Axis, width: F64, blur: F6
   expect shown.people.map(person => person.guest).sorted() == played.list.everyone()
   expect shown.people.count(person => person.y == pavement) == played.roll_call(beat).outside.size
   expect 0.0 < shown.low.x <= shown.high.x < width - lean
+  expect_readable_numbers(shown, width)
 
   for person in shown.people {
     expect 0.0 < person.x < width
@@ -63,6 +64,58 @@ fn expect_true_scene(played: Night, beat: Beat, axis: Axis, width: F64, blur: F6
       :outside => expect person.y == pavement
     }
   }
+}
+
+// From left to right, every number under the floor has room of its own, on the floor.
+fn expect_readable_numbers(shown: Scene, width: F64) {
+  expect shown.low.plaque_x < shown.high.plaque_x
+
+  var spans = List<(F64, F64)>()
+  for rope in [shown.low, shown.high] {
+    expect rope.plaque_width >= 2.0 * tags.half_width(rope.label)
+    spans.push((rope.plaque_x - rope.plaque_width / 2.0, rope.plaque_x + rope.plaque_width / 2.0))
+  }
+
+  for tick in shown.ticks {
+    half = tags.half_width(tick.label else continue)
+    spans.push((tick.x - half, tick.x + half))
+  }
+
+  spans.sort_with((a, b) => a.0 < b.0)
+  var taken = 0.0
+  for (left, right) in spans {
+    expect taken <= left and right <= width
+
+    // Two that only touch can seem to overlap, in a float's last digit.
+    taken = right - 1e-9
+  }
+}
+
+// A drag holds the view still, so the ropes can be anywhere, even past an edge.
+test "both plaques can be read wherever the ropes are, and hang by them if there's room" (
+  list: GuestList,
+  policy: Policy,
+  low_x: i16,
+  zoom: u8,
+) {
+  width = each(420.0, 880.0)
+  played = Night(list, policy)
+  ropes = readings.of(played.ropes(0))
+  span = max(ropes.high - ropes.low, 4.0) * (0.5 + F64(zoom))
+  low = ropes.low - span * F64(low_x % 1000) / width
+  axis = Axis { low, high: low + span, left: 0.0, right: width }
+  shown = Scene(played, played.beat(0), axis, depths(by_value(list)), width)
+  expect_readable_numbers(shown, width)
+
+  if shown.low.plaque_width <= shown.low.x and shown.high.x + shown.high.plaque_width <= width {
+    expect (shown.low.plaque_x + shown.low.plaque_width / 2.0 - shown.low.x).abs() < 3.0
+    expect (shown.high.plaque_x - shown.high.plaque_width / 2.0 - shown.high.x).abs() < 3.0
+  }
+}
+
+test "the longest figures fit side by side on a phone" {
+  list = guest_list.read(Sheet { lines: "-999999999999\n999999999998" })
+  expect_true_scenes(Night(list, Policy { rule: each(Rule.all), reach: 49 }), long_number_blur)
 }
 
 // The number line is drawn right across the floor, which is wider than the axis.
