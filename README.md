@@ -37,6 +37,9 @@ the number line. But the view is never narrower than four of the list's last dec
 night is played or stepped forward, the ropes first move from their old places, and then the view
 follows. It holds still during a drag.
 
+Once things have stopped moving, both ropes' plaques can be read in full, with the lower on the left,
+however close the ropes are to each other or to an edge.
+
 The terraces name every leaver of a round that has six or fewer. A larger round names those who fit
 on one line, and says how many are unnamed. No name covers a guest or other text, and one is cut
 short only if it's wider than the drawing. Arrows mark a slab that runs off the edge.

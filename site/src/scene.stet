@@ -20,6 +20,7 @@ pub const lean = slant * floor_depth
 const queue_start = 132.0
 const bouncer_post = 76.0
 const most_featured = 6
+const plaque_gap = 2.0
 
 // How much of the floor's width the crowd and its ropes should have, which is a little over a
 // third.
@@ -90,16 +91,24 @@ fn extent(night: Night, round: Int) -> (F64, F64) {
 
 fn view_of(values: [F64], width: F64) -> Axis { Axis.showing(values, 8.0, width - lean) }
 
-// Each plaque hangs toward its own side where it can, so that two close ropes can both be read.
+// Each plaque hangs toward its own side of its rope. An edge pushes one inward, and that one pushes
+// the other. Even the longest two fit side by side on a phone.
 fn place_ropes(night: Night, beat: Beat, axis: Axis, width: F64) -> (Rope, Rope) {
   reading = readings.of(night.ropes(beat.round))
-  (low, high) = readings.write_ropes(night.ropes(beat.round), night.list.places)
-  (rope_at(axis.x(reading.low), low, -1.0, width), rope_at(axis.x(reading.high), high, 1.0, width))
+  labels = readings.write_ropes(night.ropes(beat.round), night.list.places)
+  var low = rope_at(axis.x(reading.low), labels.0, -1.0)
+  var high = rope_at(axis.x(reading.high), labels.1, 1.0)
+
+  (leftmost, rightmost) = (low.plaque_width / 2.0, width - high.plaque_width / 2.0)
+  apart = (low.plaque_width + high.plaque_width) / 2.0 + plaque_gap
+  low.plaque_x = low.plaque_x.clamp(leftmost, rightmost - apart)
+  high.plaque_x = min(max(high.plaque_x, low.plaque_x + apart), rightmost)
+  (low, high)
 }
 
-fn rope_at(x: F64, label: Str, side: F64, width: F64) -> Rope {
+fn rope_at(x: F64, label: Str, side: F64) -> Rope {
   half = tags.half_width(label) + 6.0
-  Rope { x, label, plaque_x: (x + side * half).clamp(half, width - half), plaque_width: 2.0 * half }
+  Rope { x, label, plaque_x: x + side * half, plaque_width: 2.0 * half }
 }
 
 // A number is left off if a plaque or the edge would cut it.
