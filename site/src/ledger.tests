@@ -56,6 +56,20 @@ test "the download has every guest, in the order of the list" {
   expect lines[4] == "Dev,60,Out in round 2,Out in round 1,Out in round 2"
 }
 
+test "the download begins with one byte-order mark, so that a spreadsheet reads it as UTF-8" {
+  tab = open_survey("Name,Temp (°C)\nZoë,10\nJosé,11\n李明,12")
+  tab.click("Download as CSV")
+  file = tab.downloads()[0].body
+  expect file[..3] == [0xef, 0xbb, 0xbf]
+  expect file[3..].utf8()
+    == [
+      "Guest,Temp (°C),Mean Room (mean ± 2 SD),Median Lounge (median ± 3 MAD),Quartile Cellar (quartiles ± 1.5 IQR)\r\n",
+      "Zoë,10,Stayed,Stayed,Stayed\r\n",
+      "José,11,Stayed,Stayed,Stayed\r\n",
+      "李明,12,Stayed,Stayed,Stayed\r\n",
+    ].join("")
+}
+
 test "a spreadsheet gets plain numbers, and no formula from a name" {
   tab = open_list("+SUM(A1), -1,200.5")
   tab.click("Download as CSV")
