@@ -21,6 +21,7 @@ It's written in Stet. Stet's pages are experimental, and this one has only been 
 - At closing time the three evenings unfold into terraces, above a table of every guest's fate.
 - Drag a guest along the floor, or follow one and type a number, to see what would change. That
   doesn't alter the saved list, but a copied link and the CSV file have the numbers as they stand.
+- The CSV file begins with a byte-order mark, which tells a spreadsheet that it's UTF-8.
 
 A list has 1 to 200 guests. Its numbers can have 9 decimals, and 12 digits once they're all written
 with as many decimals. A line that can't be read is named, and never skipped or rounded. Zeros at

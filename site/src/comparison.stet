@@ -102,7 +102,8 @@ pub fn to_csv(nights: [Night], question: Question?) -> Text {
     for guest in list.everyone() { writer.write_row(csv_row(nights, guest)) }
   }
 
-  writer.take_text()
+  // Without the byte-order mark, a spreadsheet may not read the file as UTF-8.
+  "\u{feff}{writer.take_text()}"
 }
 
 fn csv_row(nights: [Night], guest: Int) -> List<Text> {
