@@ -1,5 +1,5 @@
 import test_tabs { BrowserTab, css, open_tab, wait }
-import ./helpers { open_list, open_results, text_of }
+import ./helpers { is_within, open_list, open_results, text_of }
 
 with test_tabs
 
@@ -181,4 +181,34 @@ test "a slab that doesn't reach its rope is marked as running on, at that end" {
   tab.click("Heights")
   tab.click("Unfold the terraces")
   expect rounds_that_run_on(tab, "low") == [] and rounds_that_run_on(tab, "high") == [1]
+}
+
+// This measures what the browser drew, so it covers the font too.
+fn expect_whole_numbers(tab: BrowserTab) {
+  for room in ["mean", "median", "quartiles"] {
+    hill = ".evening[data-room={room}] .hill"
+    if tab.count(css("{hill} .tick")) == 0 { continue }
+    frame = tab.bounding_box(css(hill))
+    everything = tab.bounding_boxes(css("{hill} :is(text, .climber, .slab)"))
+    for number in tab.bounding_boxes(css("{hill} .tick")) {
+      expect is_within(number, frame)
+      expect everything.filter(box => box.overlaps(number)) == [number]
+    }
+  }
+}
+
+test "a number that doesn't fit is left off the number line, and the others stay" {
+  set_time_limit(120s)
+  (lines, shown) = each(
+    ("2007\n2009" + "\n2008".repeat(5), "2,007 | 2,008 | 2,009"),
+    (Text("3000\n4000\n5000\n6000\n24000"), "0 | "),
+  )
+  tab = open_list(lines)
+  tab.set_reduced_motion(true)
+  if tab.is_visible("Unfold the terraces") { tab.click("Unfold the terraces") }
+  for width in [1280, 390, 360] {
+    tab.resize(width, 800)
+    expect text_of(tab, ".evening[data-room=mean] .tick").contains(shown)
+    expect_whole_numbers(tab)
+  }
 }
