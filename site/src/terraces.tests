@@ -1,3 +1,4 @@
+import random
 import test_tabs { BrowserTab, css, open_tab, wait }
 import ./helpers { is_within, open_list, open_results, text_of }
 
@@ -209,6 +210,26 @@ test "a number that doesn't fit is left off the number line, and the others stay
   for width in [1280, 390, 360] {
     tab.resize(width, 800)
     expect text_of(tab, ".evening[data-room=mean] .tick").contains(shown)
+    expect_whole_numbers(tab)
+  }
+}
+
+test "every number on the number line is whole, whatever the list's size, sign and decimals" {
+  set_time_limit(120s)
+  (width, seed) = each((360, 1), (360, 2), (1280, 3))
+  var rng = random.new(seed)
+  tab = open_list("0")
+  tab.resize(width, 800)
+  tab.set_reduced_motion(true)
+  for _ in 0..8 {
+    digits = 3 + rng.below(9)
+    middle = (rng.below(19) - 9) * 10.pow(digits)
+    (step, places) = (10.pow(rng.below(digits - 1)), 3 * rng.below(4))
+    lines = List.filled_by(5, _ => numbers.write_plain(middle + step * rng.below(30), places))
+    tab.click("Edit your list")
+    tab.type("Names and numbers", lines.join("\n"))
+    tab.click("Open the doors")
+    if tab.is_visible("Unfold the terraces") { tab.click("Unfold the terraces") }
     expect_whole_numbers(tab)
   }
 }
