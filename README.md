@@ -39,7 +39,8 @@ night is played or stepped forward, the ropes first move from their old places, 
 follows. It holds still during a drag.
 
 Once things have stopped moving, both ropes' plaques can be read in full, with the lower on the left,
-however close the ropes are to each other or to an edge.
+however close the ropes are to each other or to an edge. Each number on a number line, under the
+floor or the terraces, is shown whole, or left off if it doesn't fit.
 
 The terraces name every leaver of a round that has six or fewer. A larger round names those who fit
 on one line, and says how many are unnamed. No name covers a guest or other text, and one is cut
@@ -263,6 +264,10 @@ These are only **tested**:
 - That no name on the terraces covers a guest or other text, that the unnamed are counted, and that
   just the slabs that are cut off have arrows. Generated lists are laid out at both widths, and the
   samples and some long names are measured in Chromium.
+- That every number on a plaque or a number line can be read in full. The floor is laid out for
+  generated lists at both widths, with the ropes anywhere. Some floors, and the terraces of generated
+  lists, are measured in Chromium. The layout allows 7 pixels a character and a margin, so a much
+  wider font could still clip a very long number.
 - That the crowd and its ropes fill a third of the view, on generated lists at both widths, and that
   the view waits for the ropes and for a drag.
 - Playback, dragging, and fitting a phone. Nothing tests the animations, or a real screen reader.

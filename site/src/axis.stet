@@ -1,5 +1,6 @@
 // A number line: which values are in view, and where each is drawn.
 import ./numbers
+import ./tags
 
 pub data Axis { low: F64, high: F64, left: F64, right: F64 }
 
@@ -23,8 +24,19 @@ pub fn Axis.x(self, value: F64) -> F64 { @left + (value - @low) / @units_per_pix
 
 pub fn Axis.shows(self, value: F64) -> Bool { @low <= value <= @high }
 
+pub data Tick { key value: Int, x: F64, label: Text? }
+
+// The ticks for a drawing of this width. A number is left off if either edge would cut it.
+pub fn Axis.number_line(self, places: Int, width: F64) -> List<Tick> {
+  @ticks(places).map(value => {
+    (x, label) = (@x(F64(value)), numbers.write(value, places))
+    half = tags.half_width(label)
+    Tick { value, x, label: if half <= x <= width - half { label } else { none } }
+  })
+}
+
 // Round values in view, far enough apart to be written with this many decimals.
-pub fn Axis.ticks(self, places: Int) -> List<Int> {
+fn Axis.ticks(self, places: Int) -> List<Int> {
   longest = numbers.write(whole(max(@low.abs(), @high.abs()).ceil()), places).char_count()
   step = round_step(max(56.0, 8.0 * F64(longest) + 20.0) * @units_per_pixel())
   var ticks = List<Int>()

@@ -5,6 +5,11 @@ test "an axis places values in proportion" {
   expect axis.ticks(9) == [0, 20]
 }
 
+test "a number that an edge would cut is left off, but its tick stays" {
+  axis = Axis { low: 2007.0, high: 2010.0, left: 19.0, right: 401.0 }
+  expect axis.number_line(0, 420.0).map(tick => tick.label) == [none, "2,008", "2,009", none]
+}
+
 test "a single value stands in the middle" {
   axis = Axis.showing([7.0], 0.0, 400.0)
   expect axis.x(7.0) == 200.0

@@ -1,9 +1,10 @@
 // The dance floor, with its ropes and its guests.
+import ./axis { Tick }
 import ./clock
 import ./club
 import ./drag
 import ./figures { Bouncer, Figure }
-import ./scene { Person, Rope, Scene, Tick, floor_back, floor_depth, floor_front, lean, slant }
+import ./scene { Person, Rope, Scene, floor_back, floor_depth, floor_front, lean, slant }
 import ./scenery { MirrorBall, Street, Walls }
 import ./screen
 

@@ -1,8 +1,7 @@
 // Where everything stands on the dance floor at one beat of the night.
-import ./axis { Axis }
+import ./axis { Axis, Tick }
 import ./guest_list { GuestList }
 import ./night { Beat, Night, Standing }
-import ./numbers
 import ./readings
 import ./tags { Area, Spot, Tag }
 
@@ -29,7 +28,6 @@ const least_share = 0.35
 pub data Person { key guest: Int, x: F64, y: F64, standing: Standing }
 
 pub data Rope { x: F64, label: Text, plaque_x: F64, plaque_width: F64 }
-pub data Tick { key value: Int, x: F64, label: Text? }
 
 pub data Scene {
   low: Rope,
@@ -111,13 +109,12 @@ fn rope_at(x: F64, label: Str, side: F64) -> Rope {
   Rope { x, label, plaque_x: x + side * half, plaque_width: 2.0 * half }
 }
 
-// A number is left off if a plaque or the edge would cut it.
+// A number is left off if a plaque would cover any of it.
 fn place_ticks(axis: Axis, places: Int, ropes: [Rope], width: F64) -> List<Tick> {
-  axis.ticks(places).map(value => {
-    (x, label) = (axis.x(F64(value)), numbers.write(value, places))
-    half = tags.half_width(label)
-    is_covered = ropes.any(rope => (rope.plaque_x - x).abs() < rope.plaque_width / 2.0 + half)
-    Tick { value, x, label: if is_covered or x < half or x > width - half { none } else { label } }
+  axis.number_line(places, width).map(tick => {
+    half = tags.half_width(tick.label else return tick)
+    is_covered = ropes.any(rope => (rope.plaque_x - tick.x).abs() < rope.plaque_width / 2.0 + half)
+    if is_covered { Tick { ..tick, label: none } } else { tick }
   })
 }
 

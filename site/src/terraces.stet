@@ -3,7 +3,6 @@ import ./club
 import ./figures { Figure }
 import ./lobby { ReachSlider }
 import ./night { Night }
-import ./numbers
 import ./readings
 import ./rooms
 import ./screen
@@ -83,11 +82,11 @@ view Ground(scale: Scale, y: F64) {
       />
     }
   }
-  for tick in scale.axis.ticks(club.list.places) {
-    <path class="grid" d="M{scale.x(F64(tick))} 0V{y + 5.0}"/>
-    <text class="tick" x={scale.x(F64(tick))} y={y + 19.0}>
-      {numbers.write(tick, club.list.places)}
-    </text>
+  for tick in scale.axis.number_line(club.list.places, screen.drawing_width) {
+    <path class="grid" d="M{tick.x} 0V{y + 5.0}"/>
+    if tick.label is some(label) {
+      <text class="tick" x={tick.x} y={y + 19.0}>{label}</text>
+    }
   }
 }
 

@@ -1,6 +1,7 @@
 import random
 import test_tabs { BrowserTab, css, open_tab, wait }
 import ./helpers { is_within, open_list, open_results, text_of }
+import ./numbers
 
 with test_tabs
 
