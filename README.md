@@ -208,8 +208,8 @@ A typed what-if:
 A survey:
 
 - Under new headings, a column is unticked just if it was before. The names stay with their column,
-  and a pick of no names stays with the one that it turned down. That the editor keeps the picks and
-  hands them on, and where the names start afresh, are only tested.
+  and a pick of no names stays with the one that it turned down. Which column the names start in, and
+  so which one is turned down, is only tested. So is that the editor keeps the picks and hands them on.
 - Each question takes every row's cell from its own column. The column of names isn't a question.
 - A question's guests are just the rows that answered, each with that row's name and exactly that
   number. It has as many decimals as its most precise answer.
