@@ -15,6 +15,25 @@ test "the night opens with the first outlier in the spotlight" {
   expect tab.texts(css(".plaque")) == ["−18.92", "79.40"]
 }
 
+// README.md walks a newcomer through these same steps.
+test "the README's example runs as shown" {
+  tab = open_list("Ada 10\nBen 11\nCleo 12\nDev 13\nElif 14\nFinn 15\nGus 16\nHana 21\nIvo 60")
+  for (ropes, guest) in [("−12.23 | 50.46", "Ivo, 60"), ("7.07 | 20.93", "Hana, 21")] {
+    expect text_of(tab, ".plaque") == ropes and guests_who_are(tab, "spotted") == [guest]
+    tab.click("Step forward")
+    tab.click("Step forward")
+  }
+
+  expect text_of(tab, ".story h2") == "Round 3: closing time"
+  expect text_of(tab, ".plaque") == "8.68 | 17.32"
+  expect tab.texts(css(".ledger td")).chunks(5).map(row => row.join(" | "))[..2] == [
+    "Ivo | 60 | Out in round 1 | Out in round 1 | Out in round 1",
+    "Hana | 21 | Out in round 2 | Out in round 1 | Stayed",
+  ]
+  expect text_of(tab, ".verdict .tally") == "7 (78%) | 1 (11%) | 1 (11%)"
+  expect text_of(tab, ".verdict p") == "Ada, Ben, Cleo and 4 others | Hana | Ivo"
+}
+
 test "a full house plays to the end" {
   tab = open_list(List.filled_by(200, i => "Student {i}, {i * i * i * i}").join("\n"))
   tab.click("Skip to closing time")

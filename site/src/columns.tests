@@ -235,6 +235,24 @@ test "picks that an earlier version saved still hold" {
   expect guests_who_are(tab, "on_rope") == [guest]
 }
 
+test "picks that were set aside beside a list's draft still hold" {
+  picks = `{"headings":["Nickname","Name","A","B"],"unticked":[2],"turned_down":1}`
+  tab = open_tab("/")
+  tab.store(:local, "draft-list", `{"lines":"A,B,Name\n1,2,Ann"}`)
+  tab.store(:local, "draft-picks", picks)
+  tab.reload()
+  tab.click("Enter your own")
+  tab.click("A survey sheet")
+  tab.click("Open the doors")
+  expect guests_who_are(tab, "on_rope") == ["Guest 1, 2"]
+}
+
+test "a survey is saved in the form that earlier versions read" {
+  tab = open_survey("Name,A\nAnn,1")
+  expect tab.stored(:local, "own-list")
+    == `{"title":"","unit":"","lines":"Name,A\nAnn,1","survey":{"headings":[],"unticked":[]}}`
+}
+
 // README.md's rules for picks. It knows a column by a label such as "Score 2", for the second
 // under that heading, and never by its place.
 data Model { names: Text? = none, turned_down: Text? = none, unticked: List<Text> = [] }

@@ -86,6 +86,20 @@ test "a doubtful line is named, with advice that mends it" {
   expect (guest.name[..], Int(guest.value)) == first_guest
 }
 
+test "a line that breaks several rules gets one message" {
+  (line, start) = each(
+    ("Ann 5 ft 1,200", "has an unclear comma."),
+    ("Bo, 170, 65\t", "has more than one number. Keep just one name"),
+    ("Flat 2 30\t", "ends in an empty cell."),
+    ("Cy, 170, F 1 65", "has more than one number. Give each guest a line"),
+  )
+  tab = open_tab("/")
+  tab.click("Enter your own")
+  tab.paste("Names and numbers", line)
+  expect tab.count(css(".check p")) == 1
+  expect text_of(tab, ".check").starts_with("Line 1, “{line.trim()}”, {start}")
+}
+
 test "a pasted row with an empty cell is named" {
   tab = open_tab("/")
   tab.click("Enter your own")
@@ -195,4 +209,34 @@ test "a copy of a survey's floor is an ordinary list of that question's guests" 
   expect tab.value("Names and numbers")
     == "Ada, 160\nBen, 162\nLee, Cleo, 164\n“Dev, 7”, 166\nGuest 5, 168\nGus, 170\nHana, 1700"
   expect text_of(tab, ".check") == "7 guests, from 160 to 1,700 cm."
+}
+
+test "a list's title and unit outlast a survey, and both kinds share the box" {
+  sheet = "Name,Height (cm)\nAnn,160"
+  tab = open_tab("/")
+  tab.click("Enter your own")
+  tab.type("What was measured", "Jumps")
+  tab.type("Unit", "m")
+  tab.click("A survey sheet")
+  expect tab.is_focused("A survey sheet")
+  tab.paste("Headings and rows", sheet)
+  tab.click("Open the doors")
+  expect text_of(tab, ".list-title") == "Height (cm)"
+
+  tab.reload()
+  tab.click("Edit your list")
+  tab.click("A list")
+  expect (tab.value("What was measured"), tab.value("Unit")) == ("Jumps", "m")
+  expect tab.value("Names and numbers") == sheet
+}
+
+test "a name that came through a link is copied to the editor with no quotation marks" {
+  tab = open_survey("Name,Height\n\"Room 4, 12\",160\nBen:,161")
+  tab.click("Copy a link")
+  link = tab.copied() else panic("a link was copied")
+  friend = open_tab("/#" + (link.cut('#').1 else panic("it has a fragment")), browser: "friend")
+  friend.click("Enter your own")
+  friend.click("Copy the list on the floor")
+  expect friend.value("Names and numbers") == "Room 4, 12, 160\nBen:, 161"
+  expect friend.is_disabled("Open the doors")
 }

@@ -30,6 +30,13 @@ test "the three groups are counted and named, above each person's fates" {
   ]
 }
 
+test "the rooms' groups name a few by value, and the questions' groups list all in the sheet's order" {
+  tab = open_survey("Name,A,B\nEd,5,1\n\"Lee, Cleo\",4,2\nCy,3,3\nBo,2,4\nAl,1,5")
+  expect text_of(tab, ".verdict p") == "Al, Bo, Cy and 2 others | Nobody | Nobody"
+  expect members(tab) == ["Ed | Lee, Cleo | Cy | Bo | Al", "", ""]
+  expect text_of(tab, ".group p") == "Nobody | Nobody"
+}
+
 test "they follow the multiples and any what-if" {
   tab = open_class_results()
   tab.type("Distance to the ropes", "30")

@@ -82,6 +82,50 @@ test "a line that can mean only one thing is read as that" {
   expect guests_in(line) == [(name, number)]
 }
 
+test "the rules can't tell what was meant, so these lines are read too" {
+  (line, name, number) = each(
+    ("Name\tQuiz 1", "Name\tQuiz", 1),
+    ("Ann 170, Bo: 180", "Ann 170, Bo", 180),
+    ("Cy − 5", "Cy −", 5),
+    ("Ann -$ 5", "Ann -$", 5),
+    ("Di\t170 cm\t65", "Di\t170 cm", 65),
+    ("Ann, 5 ft, 10", "Ann, 5 ft", 10),
+  )
+  expect guests_in(line) == [(name, number)]
+}
+
+// The fault in a line if it's typed, and if it's in a link.
+fn faults_by_origin(line: Str) -> (Fault?, Fault?) {
+  (fault_in(line, :typed), fault_in(line, :link))
+}
+
+fn fault_in(line: Str, origin: Origin) -> Fault? {
+  _ = read(Sheet { lines: line }, origin: origin) catch refusal {
+    if refusal is :bad_lines(bad) { return bad[0].fault }
+  }
+
+  none
+}
+
+test faults_by_origin {
+  "Ann 1,200"      => (Fault.misread(:unclear_comma), Fault.misread(:unclear_comma))
+  "Ann, 170, 65"   => (Fault.several_numbers, Fault.several_numbers)
+  "Room 4,12, 160" => (Fault.several_numbers, Fault.several_numbers)
+  "12 15, 18"      => (Fault.several_numbers, Fault.several_numbers)
+  "Student 7\t"    => (Fault.empty_cell, Fault.empty_cell)
+  "Lee, R2D2 96"   => (Fault.number_not_set_off, Fault.number_not_set_off)
+  "\tR2D2 96"      => (Fault.number_not_set_off, Fault.number_not_set_off)
+  "Di, - 5"        => (Fault.loose_minus, Fault.loose_minus)
+  "Di\t\u{a0}- 5"  => (Fault.loose_minus, Fault.loose_minus)
+  "Ann: 170, 65"   => (Fault.several_numbers, none)
+  "Ann, 170, F 65" => (Fault.several_numbers, none)
+  "1 2 - , 3"      => (Fault.several_numbers, none)
+  "- 5"            => (Fault.loose_minus, none)
+  "Flat 2 30"      => (Fault.number_not_set_off, none)
+  "1,200 5, 30"    => (none, none)
+  "Di,\u{a0}- 5"   => (none, none)
+}
+
 test "a name may still be indented, or run over several cells" {
   expect guests_in("\tAnn 1\n•\tBo 2\nLee, Cy - 3\n#4\tDi\t4\t\t\n Flat 2, 5 ")
     == [("Ann", 1), ("•\tBo", 2), ("Lee, Cy", 3), ("#4\tDi", 4), ("Flat 2", 5)]

@@ -28,6 +28,21 @@ test "the same cells with tabs between them give the same" {
   expect survey_of(with_tabs) == survey_of(class_sheet)
 }
 
+test "a comma before three digits is for thousands, and a sign isn't checked against the unit" {
+  survey = survey_of("Name\tHeight (m)\nAda\t1,750\nBen\t1,68\nCy\t€5\nDi\t5%")
+  expect guests(survey) == ["Ada, 1750; Cy, 5; Di, 5"]
+  expect survey.questions()[0].list.unit == "m" and survey.questions()[0].absent() == [1]
+}
+
+test "a comma that isn't quoted divides cells, and a semicolon never does" {
+  expect guests(survey_of("Name,Height,Commute\nHana,1,700")) == ["Hana, 1", "Hana, 700"]
+  expect guests(survey_of("Name;Height, m\nAda;1,68")) == ["Ada;1, 68"]
+}
+
+test "the first row is taken for the headings, whatever it holds" {
+  expect offered(survey_of("Ada,160\nBen,162")) == ["160: 1"]
+}
+
 test "rows that share a name are different people, and a column that doesn't fit isn't ticked" {
   survey = survey_of("Name,A,B\nSam,1,999999999999\n,,\nSam,2,0.5\n,3,1")
   expect offered(survey) == ["A: 3", "B: 3"]
