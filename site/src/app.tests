@@ -1,7 +1,9 @@
 import random
 import test_tabs { BrowserTab, css, open_tab }
 import ./guest_list { Sheet }
-import ./helpers { by_hand, enter, guests_who_are, open_list, sum_line, text_of }
+import ./helpers {
+  enter, guests_who_are, open_list, percent_by_hand, sum_line, text_of, try_what_if,
+}
 import ./invitation { Invitation }
 import ./model { model_exits }
 import ./ropes { Reach, Rule, Value }
@@ -96,8 +98,9 @@ test "at every step, the page shows what the textbook gives" {
   stayed = exits.map(it => it.count(exit => exit is none))
   expect text_of(tab, ".head-count")
     == sum_line(stayed[Int(room)], "inside", values.size - stayed[Int(room)], "outside")
-  expect tab.texts(css(".survivors"))
-    == stayed.map(count => "{count} of {values.size} stayed ({by_hand(count, values.size)}%)")
+  expect tab.texts(css(".survivors")) == stayed.map(
+    count => "{count} of {values.size} stayed ({percent_by_hand(count, values.size)}%)"
+  )
 
   survived = List.filled_by(values.size, guest => exits.count(it => it[guest] is none))
   groups = [
@@ -108,7 +111,7 @@ test "at every step, the page shows what the textbook gives" {
   expect tab.texts(css(".verdict b")) == groups.map(count => "{count}")
 
   (first, first_two) =
-    (by_hand(groups[0], values.size), by_hand(groups[0] + groups[1], values.size))
+    (percent_by_hand(groups[0], values.size), percent_by_hand(groups[0] + groups[1], values.size))
   expect text_of(tab, ".verdict .tally")
     == "{groups[0]} ({first}%) | {groups[1]} ({first_two - first}%) | {groups[2]} ({100 - first_two}%)"
 }
@@ -156,9 +159,7 @@ test "however long a list's words are, nothing is pushed out of sight" {
   list = guest_list.read(Sheet { title: word, unit: word, lines })
   tab = open_tab("/#{Invitation { list, reaches: [20, 30, 15] }.pack()}")
   tab.resize(width, 740)
-  tab.type("Follow a guest", word)
-  tab.type("What if", "99")
-  tab.press("enter")
+  try_what_if(tab, word, "99")
   expect overflowing(tab, ["html", ".stage", ".what-if"]) == []
   tab.click("Unfold the terraces")
   expect overflowing(tab, ["html", ".stage", ".verdicts"]) == []

@@ -1,5 +1,7 @@
 import test_tabs { css, open_tab, wait }
-import ./helpers { class_sheet, guests_who_are, open_list, open_survey, text_of }
+import ./helpers {
+  class_sheet, copy_link, guests_who_are, open_as_friend, open_list, open_survey, text_of,
+}
 
 with test_tabs
 
@@ -232,9 +234,7 @@ test "a list's title and unit outlast a survey, and both kinds share the box" {
 
 test "a name that came through a link is copied to the editor with no quotation marks" {
   tab = open_survey("Name,Height\n\"Room 4, 12\",160\nBen:,161")
-  tab.click("Copy a link")
-  link = tab.copied() else panic("a link was copied")
-  friend = open_tab("/#" + (link.cut('#').1 else panic("it has a fragment")), browser: "friend")
+  friend = open_as_friend(copy_link(tab))
   friend.click("Enter your own")
   friend.click("Copy the list on the floor")
   expect friend.value("Names and numbers") == "Room 4, 12, 160\nBen:, 161"

@@ -1,6 +1,8 @@
 import random
 import test_tabs { BrowserTab, css }
-import ./helpers { class_sheet, enter, open_survey, paste_survey, sheet_of_ten, text_of }
+import ./helpers {
+  class_sheet, enter, open_survey, paste_survey, sheet_of_ten, text_of, try_what_if, type_what_if,
+}
 import ./model { model_exits }
 import ./ropes { Rule, Value }
 
@@ -42,14 +44,11 @@ test "they follow the multiples and any what-if" {
   tab.type("Distance to the ropes", "30")
   expect text_of(tab, ".group b") == "6 | 0 | 3"
   tab.type("Distance to the ropes", "20")
-  tab.type("Follow a guest", "Hana")
-  tab.type("What if", "172")
-  tab.press("enter")
+  try_what_if(tab, "Hana", "172")
   expect text_of(tab, ".group b") == "5 | 1 | 3"
 
   tab.type("Question", "Commute (min)")
-  tab.type("What if", "-500")
-  tab.press("enter")
+  type_what_if(tab, "-500")
   tab.click("Unfold the terraces")
   expect text_of(tab, ".by-question tbody tr:nth-child(8) td")
     == "Hana | Out in round 1 | Out in round 1"
@@ -65,9 +64,7 @@ test "these groups are shares of the rows, and the rooms' groups are shares of t
   expect text_of(tab, ".group .tally") == "4 (40%) | 2 (20%) | 4 (40%)"
   expect text_of(tab, ".verdict .tally") == "6 (86%) | 0 (0%) | 1 (14%)"
 
-  tab.type("Follow a guest", "Hana")
-  tab.type("What if", "172")
-  tab.press("enter")
+  try_what_if(tab, "Hana", "172")
   expect text_of(tab, ".head-count") == "7 inside (100%) + 0 outside (0%) = 7 (100%)"
   expect text_of(tab, ".group .tally") == "5 (50%) | 1 (10%) | 4 (40%)"
 }

@@ -1,5 +1,5 @@
 import test_tabs { BrowserTab, css, open_tab, wait }
-import ./helpers { enter, guests_who_are, is_within, open_list, text_of }
+import ./helpers { enter, expect_whole_numbers, guests_who_are, is_within, open_list, text_of }
 
 with test_tabs
 
@@ -134,7 +134,7 @@ test "the view holds still from a press to the end of the drag, and then closes 
 }
 
 // This measures what the browser drew, so it covers the font too.
-fn expect_whole_numbers(tab: BrowserTab) {
+fn expect_readable_floor(tab: BrowserTab) {
   wait(2s)
   frame = tab.bounding_box(css(".floor"))
   plaques = tab.bounding_boxes(css(".rope > rect"))
@@ -143,12 +143,7 @@ fn expect_whole_numbers(tab: BrowserTab) {
     expect is_within(figure, plaques[i]) and is_within(figure, frame)
   }
 
-  if tab.count(css(".floor .tick text")) == 0 { return }
-  numbers = tab.bounding_boxes(css(".floor .tick text"))
-  for number in numbers {
-    expect is_within(number, frame)
-    expect (numbers + plaques).filter(box => box.overlaps(number)) == [number]
-  }
+  expect_whole_numbers(tab, ".floor", ".tick text", ".rope > rect")
 }
 
 test "both of the Savings' plaques can be read on a phone" {
@@ -159,7 +154,7 @@ test "both of the Savings' plaques can be read on a phone" {
   for (room, figures) in [("median", "−252.5 | 782.5"), ("quartiles", "−790 | 1,690")] {
     enter(tab, room)
     expect text_of(tab, ".plaque") == figures
-    expect_whole_numbers(tab)
+    expect_readable_floor(tab)
   }
 }
 
@@ -175,6 +170,6 @@ test "so can long figures, at either edge" {
   for width in [360, 390, 1280] {
     tab.resize(width, 740)
     expect text_of(tab, ".plaque") == figures
-    expect_whole_numbers(tab)
+    expect_readable_floor(tab)
   }
 }

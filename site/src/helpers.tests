@@ -1,4 +1,6 @@
+// What several files of tests share.
 import test_tabs { BoundingBox, BrowserTab, css, open_tab }
+import ./ropes { Policy, Reach, Ropes, Rule, Value }
 
 pub fn open_results() -> BrowserTab {
   tab = open_tab("/")
@@ -27,7 +29,40 @@ pub fn is_within(box: BoundingBox, frame: BoundingBox) -> Bool {
     and box.y + box.height <= frame.y + frame.height
 }
 
+// Each of a drawing's numbers is inside it, and clear of the other numbers and of the obstacles.
+// This measures what the browser drew, so it covers the font too.
+pub fn expect_whole_numbers(tab: BrowserTab, drawing: Str, numbers: Str, obstacles: Str) {
+  if tab.count(css("{drawing} {numbers}")) == 0 { return }
+  frame = tab.bounding_box(css(drawing))
+  everything = tab.bounding_boxes(css("{drawing} :is({numbers}, {obstacles})"))
+  for number in tab.bounding_boxes(css("{drawing} {numbers}")) {
+    expect is_within(number, frame)
+    expect everything.filter(box => box.overlaps(number)) == [number]
+  }
+}
+
 pub fn enter(tab: BrowserTab, room: Str) { tab.click(css(".door[data-room={room}]")) }
+
+pub fn try_what_if(tab: BrowserTab, name: Str, number: Str) {
+  tab.type("Follow a guest", name)
+  type_what_if(tab, number)
+}
+
+// This is for the guest who is being followed already.
+pub fn type_what_if(tab: BrowserTab, number: Str) {
+  tab.type("What if", number)
+  tab.press("enter")
+}
+
+pub fn copy_link(tab: BrowserTab) -> Text {
+  tab.click("Copy a link")
+  tab.copied() else panic("a link was copied")
+}
+
+pub fn code_in(link: Str) -> Text { link.cut('#').1 else panic("a link has a fragment") }
+
+// The friend has another browser, with nothing saved in it.
+pub fn open_as_friend(link: Str) -> BrowserTab { open_tab("/#{code_in(link)}", browser: "friend") }
 
 pub fn open_list(lines: Str) -> BrowserTab {
   tab = open_tab("/")
@@ -80,7 +115,7 @@ pub fn open_survey(text: Str) -> BrowserTab {
 }
 
 // A percentage as README.md rounds it. This uses floating point, and shares no code with `shares`.
-pub fn by_hand(count: Int, total: Int) -> Int {
+pub fn percent_by_hand(count: Int, total: Int) -> Int {
   if (count, total) == (199, 200) { return 99 }
   (F64(100 * count) / F64(total)).round().to_int() else panic("the total isn't zero")
 }
@@ -88,6 +123,10 @@ pub fn by_hand(count: Int, total: Int) -> Int {
 // Two counts and their total, as the page should print them.
 pub fn sum_line(first: Int, first_words: Str, second: Int, second_words: Str) -> Text {
   total = first + second
-  share = by_hand(first, total)
+  share = percent_by_hand(first, total)
   "{first} {first_words} ({share}%) + {second} {second_words} ({100 - share}%) = {total} (100%)"
+}
+
+pub fn ropes_of(crowd: [Value], rule: Rule, reach: Reach) -> Ropes {
+  Ropes.around(crowd.sorted(), Policy { rule, reach })
 }

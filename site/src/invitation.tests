@@ -1,7 +1,10 @@
 import test_tabs { css, open_tab }
 import ./grid
 import ./guest_list { Origin }
-import ./helpers { class_sheet, guests_who_are, open_list, open_survey, text_of }
+import ./helpers {
+  class_sheet, code_in, copy_link, guests_who_are, open_as_friend, open_list, open_survey, text_of,
+  try_what_if,
+}
 import ./made_up { Surveyed, Typed, WhatIf }
 import ./samples { Sample }
 import ./survey { Picks, Survey }
@@ -66,21 +69,14 @@ test "a link from lines that are now refused opens as it did, and can be passed 
   tab = open_tab("/#{early_link}")
   expect guests_who_are(tab, "dancing") == guests
 
-  tab.click("Copy a link")
-  link = tab.copied() else panic("a link was copied")
-  friend = open_tab("/#" + (link.cut('#').1 else panic("it has a fragment")), browser: "friend")
+  friend = open_as_friend(copy_link(tab))
   expect guests_who_are(friend, "dancing") == guests
 }
 
 test "a link has a what-if's numbers, and keeps a decimal that it left unused" with test_tabs {
   tab = open_list("Zoë \"Z\" 🕺 1.5\nBo 2\nCy 3")
-  tab.type("Follow a guest", "Zoë \"Z\" 🕺")
-  tab.type("What if", "1")
-  tab.press("enter")
-  tab.click("Copy a link")
-  link = tab.copied() else panic("a link was copied")
-
-  friend = open_tab("/#" + (link.cut('#').1 else panic("it has a fragment")), browser: "friend")
+  try_what_if(tab, "Zoë \"Z\" 🕺", "1")
+  friend = open_as_friend(copy_link(tab))
   expect guests_who_are(friend, "dancing") == ["Bo, 2.0", "Cy, 3.0", "Zoë \"Z\" 🕺, 1.0"]
 }
 
@@ -88,13 +84,11 @@ test "a link shows a friend the same night, and leaves their own list alone" wit
   tab = open_tab("/", browser: "teacher")
   tab.click("Heights")
   tab.type("Distance to the ropes", "25")
-  tab.click("Copy a link")
-  link = tab.copied() else panic("a link was copied")
-
+  link = copy_link(tab)
   expect link.cut('#').0.ends_with("/") and not link.has('?')
 
   friend = open_list("Ann 1\nBo 2\nCy 9")
-  friend.visit("/#" + (link.cut('#').1 else panic("the link has a fragment")))
+  friend.visit("/#{code_in(link)}")
   friend.reload()
   expect text_of(friend, ".list-title") == "Heights, with one typo (cm)"
   expect text_of(friend, ".reach b") == "2.5 SD"
@@ -150,13 +144,11 @@ test "a link is the same whatever the other columns hold, and whoever didn't com
 
 test "a survey's link is an ordinary list of the question's guests" with test_tabs {
   tab = open_survey(class_sheet)
-  tab.click("Copy a link")
-  link = tab.copied() else panic("a link was copied")
-  code = link.cut('#').1 else panic("it has a fragment")
-  expect codec.from_base64(code)?.utf8_lossy()
+  link = copy_link(tab)
+  expect codec.from_base64(code_in(link))?.utf8_lossy()
     == `{"sheet":{"title":"Height","unit":"cm","lines":"Ada, 160\nBen, 162\nLee, Cleo, 164\nDev, 166\nGuest 5, 168\nGus, 170\nHana, 1700"},"reaches":[20,30,15],"places":0}`
 
-  friend = open_tab("/#{code}", browser: "friend")
+  friend = open_as_friend(link)
   expect friend.count(css(".guest")) == 7 and friend.count(css(".turnout")) == 0
   expect guests_who_are(friend, "dancing")[3..]
     == ["Guest 5, 168 cm", "Gus, 170 cm", "Lee, Cleo, 164 cm"]

@@ -1,5 +1,5 @@
 import test_tabs { css }
-import ./helpers { class_sheet, enter, open_list, open_results, open_survey, text_of }
+import ./helpers { class_sheet, enter, open_list, open_results, open_survey, text_of, try_what_if }
 
 with test_tabs
 
@@ -107,9 +107,7 @@ test "a survey's download has every row, for the question on the floor" {
   ]
 
   tab.type("Question", "Commute (min)")
-  tab.type("Follow a guest", "Gus")
-  tab.type("What if", "15")
-  tab.press("enter")
+  try_what_if(tab, "Gus", "15")
   tab.click("Download as CSV")
   commutes = tab.downloads()[1].text().lines().map(line => Text(line))
   expect commutes[3] == "\"Lee, Cleo\",,Didn't come in,Didn't come in,Didn't come in"

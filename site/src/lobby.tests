@@ -1,5 +1,5 @@
 import test_tabs { css, open_tab, wait }
-import ./helpers { enter, guests_who_are, open_list, text_of }
+import ./helpers { enter, guests_who_are, open_list, text_of, try_what_if }
 
 with test_tabs
 
@@ -50,9 +50,7 @@ test "a browser sees a tie among twelve-digit numbers, and a miss by one" {
   tab.type("Distance to the ropes", "10")
   expect guests_who_are(tab, "on_rope") == ["Ann, −999,999,999,998", "Cy, 999,999,999,998"]
 
-  tab.type("Follow a guest", "Cy")
-  tab.type("What if", "999999999999")
-  tab.press("enter")
+  try_what_if(tab, "Cy", "999999999999")
   expect guests_who_are(tab, "spotted") == ["Cy, 999,999,999,999"]
   expect guests_who_are(tab, "on_rope").is_empty()
   expect text_of(tab, ".fates b") == "Out in round 1 | Stayed | Stayed"

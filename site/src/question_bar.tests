@@ -1,6 +1,6 @@
 import test_tabs { css, wait }
 import ./helpers {
-  class_sheet, enter, guests_who_are, open_survey, sheet_of_ten, sum_line, text_of,
+  class_sheet, enter, guests_who_are, open_survey, sheet_of_ten, sum_line, text_of, try_what_if,
 }
 
 with test_tabs
@@ -72,9 +72,7 @@ test "the followed guest is the same row, and is let go if they didn't answer" {
 test "a switch drops what-ifs and stops the playback, but keeps the multiples" {
   tab = open_survey(class_sheet)
   tab.type("Distance to the ropes", "10")
-  tab.type("Follow a guest", "Hana")
-  tab.type("What if", "172.5")
-  tab.press("enter")
+  try_what_if(tab, "Hana", "172.5")
   tab.click("Start the night")
   tab.type("Question", "Commute (min)")
   wait(5s)

@@ -1,10 +1,7 @@
 import ./evening { Evening }
 import ./guest_list { GuestList }
+import ./helpers { ropes_of }
 import ./ropes { Policy, Reach, Rule }
-
-fn ropes_of(crowd: [Value], rule: Rule, reach: Reach) -> Ropes {
-  Ropes.around(crowd.sorted(), Policy { rule, reach })
-}
 
 fn printed(ropes: Ropes) -> List<Text> {
   exact = figures(ropes)

@@ -1,6 +1,4 @@
-fn ropes_of(crowd: [Value], rule: Rule, reach: Reach) -> Ropes {
-  Ropes.around(crowd.sorted(), Policy { rule, reach })
-}
+import ./helpers { ropes_of }
 
 // Expects the ropes to stand exactly on these two values.
 fn expect_ropes_on(ropes: Ropes, low: Value, high: Value) {

@@ -1,4 +1,4 @@
-import ./helpers { by_hand }
+import ./helpers { percent_by_hand }
 
 test "a half goes to the first of two, unless that would hide someone" {
   expect of_two(7, 1) == (88, 12) and of_two(1, 7) == (13, 87)
@@ -9,7 +9,7 @@ test "a half goes to the first of two, unless that would hide someone" {
 test "the first of two is rounded as it would be by hand, for every size of list" {
   for total in 1..=200 {
     for count in 0..=total {
-      expect of_two(count, total - count).0 == by_hand(count, total)
+      expect of_two(count, total - count).0 == percent_by_hand(count, total)
     }
   }
 }

@@ -1,6 +1,6 @@
 import random
 import test_tabs { BrowserTab, css, open_tab, wait }
-import ./helpers { is_within, open_list, open_results, text_of }
+import ./helpers { expect_whole_numbers, open_list, open_results, text_of, try_what_if }
 import ./numbers
 
 with test_tabs
@@ -80,9 +80,7 @@ test "a slider rebuilds its terraces" {
 
 test "after a what-if, each guest is drawn once in each room, at the round in the download" {
   tab = open_results()
-  tab.type("Follow a guest", "Ada")
-  tab.type("What if", "-90")
-  tab.press("enter")
+  try_what_if(tab, "Ada", "-90")
   tab.click("Download as CSV")
   rows = tab.downloads()[0].text().replace("\"", "").lines()[1..].map(line => Text(line))
   expect rows.size == 25 and rows[0] == "Ada,-90,Out in round 1,Out in round 1,Out in round 1"
@@ -185,17 +183,9 @@ test "a slab that doesn't reach its rope is marked as running on, at that end" {
   expect rounds_that_run_on(tab, "low") == [] and rounds_that_run_on(tab, "high") == [1]
 }
 
-// This measures what the browser drew, so it covers the font too.
-fn expect_whole_numbers(tab: BrowserTab) {
+fn expect_readable_hills(tab: BrowserTab) {
   for room in ["mean", "median", "quartiles"] {
-    hill = ".evening[data-room={room}] .hill"
-    if tab.count(css("{hill} .tick")) == 0 { continue }
-    frame = tab.bounding_box(css(hill))
-    everything = tab.bounding_boxes(css("{hill} :is(text, .climber, .slab)"))
-    for number in tab.bounding_boxes(css("{hill} .tick")) {
-      expect is_within(number, frame)
-      expect everything.filter(box => box.overlaps(number)) == [number]
-    }
+    expect_whole_numbers(tab, ".evening[data-room={room}] .hill", ".tick", "text, .climber, .slab")
   }
 }
 
@@ -211,7 +201,7 @@ test "a number that doesn't fit is left off the number line, and the others stay
   for width in [1280, 390, 360] {
     tab.resize(width, 800)
     expect text_of(tab, ".evening[data-room=mean] .tick").contains(shown)
-    expect_whole_numbers(tab)
+    expect_readable_hills(tab)
   }
 }
 
@@ -231,6 +221,6 @@ test "every number on the number line is whole, whatever the list's size, sign a
     tab.type("Names and numbers", lines.join("\n"))
     tab.click("Open the doors")
     if tab.is_visible("Unfold the terraces") { tab.click("Unfold the terraces") }
-    expect_whole_numbers(tab)
+    expect_readable_hills(tab)
   }
 }

@@ -1,5 +1,8 @@
 import test_tabs { BrowserTab, css, open_tab, wait }
-import ./helpers { enter, guests_who_are, open_list, open_results, text_of }
+import ./helpers {
+  copy_link, enter, guests_who_are, open_as_friend, open_list, open_results, text_of, try_what_if,
+  type_what_if,
+}
 
 with test_tabs
 
@@ -68,14 +71,11 @@ test "a click follows a guest without moving them" {
 
 test "a number can be tried from the keyboard, and the saved list is left alone" {
   tab = open_list("Ann 1.0\nBo 1.1\nCy 1.2\nDi 1.3\nEd 1.4")
-  tab.type("Follow a guest", "Ed")
-  tab.type("What if", "1.6")
-  tab.press("enter")
+  try_what_if(tab, "Ed", "1.6")
   expect text_of(tab, ".fates b") == "Stayed | Out in round 1 | Stayed"
 
   for mistake in ["1,55", "far", ""] {
-    tab.type("What if", mistake)
-    tab.press("enter")
+    type_what_if(tab, mistake)
     expect tab.has_text(css(".toasts"), "Try a number like 1.4,")
     expect tab.value("What if") == "1.6"
   }
@@ -104,9 +104,7 @@ test "a guest on the street can't be dragged" {
 
 test "the table and a copy for the editor have a what-if's number" {
   tab = open_results()
-  tab.type("Follow a guest", "Milo")
-  tab.type("What if", "500")
-  tab.press("enter")
+  try_what_if(tab, "Milo", "500")
   expect tab.texts(css(".ledger td"))[..2] == ["Milo", "500 min"]
 
   tab.click("Enter your own")
@@ -116,12 +114,6 @@ test "the table and a copy for the editor have a what-if's number" {
 
 const five_guests = "Ada 1\nBen 2\nCleo 3\nDev 4\nElif 5"
 
-fn what_if(tab: BrowserTab, name: Str, number: Str) {
-  tab.type("Follow a guest", name)
-  tab.type("What if", number)
-  tab.press("enter")
-}
-
 // The numbers in the table, from the lowest to the highest.
 fn table_values(tab: BrowserTab) -> List<Text> {
   tab.texts(css(".ledger td:nth-child(2)")).sorted()
@@ -130,12 +122,12 @@ fn table_values(tab: BrowserTab) -> List<Text> {
 test "6 stays on the rope, and 6.01 leaves" {
   tab = open_list(five_guests)
   enter(tab, "median")
-  what_if(tab, "Elif", "6")
+  try_what_if(tab, "Elif", "6")
   expect text_of(tab, ".plaque") == "0 | 6"
   expect guests_who_are(tab, "on_rope") == ["Elif, 6"]
   expect text_of(tab, ".fates b") == "Stayed | Stayed | Stayed"
 
-  what_if(tab, "Elif", "6.01")
+  try_what_if(tab, "Elif", "6.01")
   expect text_of(tab, ".fates b") == "Stayed | Out in round 1 | Stayed"
   expect guests_who_are(tab, "spotted") == ["Elif, 6.01"]
   tab.click("Skip to closing time")
@@ -153,11 +145,9 @@ test "6 stays on the rope, and 6.01 leaves" {
 test "a finer number reaches a link, the download and the editor, but not the saved list" {
   tab = open_list(five_guests)
   saved = tab.stored(:local, "own-list") else panic("the list was saved")
-  what_if(tab, "Elif", "6.01")
+  try_what_if(tab, "Elif", "6.01")
 
-  tab.click("Copy a link")
-  link = tab.copied() else panic("a link was copied")
-  friend = open_tab("/#" + (link.cut('#').1 else panic("it has a fragment")), browser: "friend")
+  friend = open_as_friend(copy_link(tab))
   expect table_values(friend) == ["1.00", "2.00", "3.00", "4.00", "6.01"]
 
   tab.click("Download as CSV")
@@ -178,7 +168,7 @@ test "a number that passes a limit is refused for that limit, and changes nothin
   )
   tab = open_list(lines)
   before = table_values(tab)
-  what_if(tab, "Ada", number)
+  try_what_if(tab, "Ada", number)
   expect tab.has_text(css(".toasts"), limit)
   expect tab.value("What if") == "1" and table_values(tab) == before
   expect tab.count(css(".put-back")) == 0
@@ -187,10 +177,10 @@ test "a number that passes a limit is refused for that limit, and changes nothin
 test "decimals last only while a what-if needs them" {
   tab = open_list("Ann 1.70\nBo 1.80")
   expect table_values(tab) == ["1.7", "1.8"]
-  what_if(tab, "Ann", "1.75")
-  what_if(tab, "Bo", "1.000000001")
+  try_what_if(tab, "Ann", "1.75")
+  try_what_if(tab, "Bo", "1.000000001")
   expect table_values(tab) == ["1.000000001", "1.750000000"]
-  what_if(tab, "Bo", "5000")
+  try_what_if(tab, "Bo", "5000")
   expect table_values(tab) == ["1.75", "5,000.00"]
   tab.click("Put back 2 guests")
   expect table_values(tab) == ["1.7", "1.8"]
@@ -198,15 +188,15 @@ test "decimals last only while a what-if needs them" {
 
 test "a guest whose digits are the same as before has still been moved" {
   tab = open_list(five_guests)
-  what_if(tab, "Elif", "0.5")
+  try_what_if(tab, "Elif", "0.5")
   expect text_of(tab, ".real") == "Really 5" and tab.is_visible("Put back 1 guest")
-  what_if(tab, "Elif", "5")
+  try_what_if(tab, "Elif", "5")
   expect table_values(tab) == ["1", "2", "3", "4", "5"] and tab.count(css(".put-back")) == 0
 }
 
 test "a drag goes by the number line after a finer what-if too" {
   tab = open_tab("/")
-  what_if(tab, "Ada", "20.5")
+  try_what_if(tab, "Ada", "20.5")
   pull_milo_to(tab, "40.0", from: "120.0")
   tab.pointer_up()
   expect tab.value("What if") == "40.0"
@@ -215,7 +205,7 @@ test "a drag goes by the number line after a finer what-if too" {
 
 test "dragging a finer number to a whole one gives the list its own decimals again" {
   tab = open_tab("/")
-  what_if(tab, "Milo", "120.1")
+  try_what_if(tab, "Milo", "120.1")
   pull_milo_to(tab, "40.0", from: "120.0")
   expect tab.value("What if") == "40.1"
 
@@ -241,8 +231,7 @@ test "a what-if that's still being typed is taken before a drag begins" {
 test "a finer number that's typed during a drag ends the drag" {
   tab = open_tab("/")
   pull_milo_to(tab, "40")
-  tab.type("What if", "40.25")
-  tab.press("enter")
+  type_what_if(tab, "40.25")
   tab.point_at(css(".floor"), 100.0, 200.0)
   tab.press("escape")
   tab.pointer_up()

@@ -69,7 +69,7 @@ fn middle_two(numbers: [i128]) -> i128 {
 }
 
 // The anchors, the spread, the low rope and the high one, from the formulas in README.md.
-fn by_hand(ascending: [i128], policy: Policy) -> List<Exact> {
+fn exact_working(ascending: [i128], policy: Policy) -> List<Exact> {
   (n, tenths) = (ascending.size, i128(policy.reach))
   match policy.rule {
     :mean => {
@@ -104,7 +104,7 @@ fn expect_true_working(values: [Value], policy: Policy) {
   for index, round in played.evening.rounds {
     shown = working(played, index).map(((_, figures)) => figures).join(" to ")
     texts = shown.replace(" and ", " to ").split_text(" to ").map(text => Text(text))
-    figures = by_hand(round.crowd.map(value => i128(value)), policy)
+    figures = exact_working(round.crowd.map(value => i128(value)), policy)
     expect texts.size == figures.size
     for i, figure in figures {
       inward = if i == figures.size - 2 { 1 } else if i == figures.size - 1 { -1 } else { 0 }
