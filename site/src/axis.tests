@@ -16,7 +16,7 @@ test "a single value stands in the middle" {
   expect axis.ticks(0) == [5, 6, 7, 8, 9]
 }
 
-test "every value is in view" (a: i32, b: i32) {
+test "an axis shows every value that it's made for" (a: i32, b: i32) {
   axis = Axis.showing([F64(a), F64(b)], 0.0, 800.0)
   expect axis.shows(F64(a)) and axis.shows(F64(b))
   expect 2 <= axis.ticks(0).size <= 15

@@ -3,7 +3,7 @@ import ./helpers { guests_who_are, text_of }
 
 with test_tabs
 
-test "stepping through the night" {
+test "each step through the night moves the narration, the ropes and the head count" {
   tab = open_tab("/")
   expect text_of(tab, ".narration")
     == "The ropes stand 2 standard deviations from the mean. Milo is outside them."

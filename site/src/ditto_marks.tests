@@ -42,7 +42,7 @@ test "a saved survey with ditto marks is kept, and can be mended" {
   expect tab.stored(:local, "own-list") == saved
 }
 
-test "other quoted cells aren't taken for ditto marks" {
+test "a properly quoted cell isn't taken for a ditto mark" {
   tab = open_survey(
     "Name,Height\n\"Lee, Cleo\",160\n\"Two\nlines\",162\n\"\",164\n\"\"\"Jo\"\"\",166\nEd,5'10\""
   )

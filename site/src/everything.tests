@@ -39,7 +39,7 @@ test "the rooms' groups name a few by value, and the questions' groups list all 
   expect text_of(tab, ".group p") == "Nobody | Nobody"
 }
 
-test "they follow the multiples and any what-if" {
+test "a survey's groups and fates follow the multiples and any what-if" {
   tab = open_class_results()
   tab.type("Distance to the ropes", "30")
   expect text_of(tab, ".group b") == "6 | 0 | 3"
@@ -58,7 +58,7 @@ test "they follow the multiples and any what-if" {
   expect tab.value("What if") == "1700" and text_of(tab, ".group b") == "4 | 2 | 3"
 }
 
-test "these groups are shares of the rows, and the rooms' groups are shares of the guests" {
+test "the questions' groups are shares of the rows, and the rooms' groups are shares of the guests" {
   tab = open_survey(sheet_of_ten)
   tab.click("Unfold the terraces")
   expect text_of(tab, ".group .tally") == "4 (40%) | 2 (20%) | 4 (40%)"
@@ -69,7 +69,7 @@ test "these groups are shares of the rows, and the rooms' groups are shares of t
   expect text_of(tab, ".group .tally") == "5 (50%) | 1 (10%) | 4 (40%)"
 }
 
-test "with one question there's no such table, and nor is there for a list" {
+test "there's no table of fates by question for a list, or for a survey with one question" {
   tab = open_class_results()
   tab.click("Siblings")
   tab.click("Unfold the terraces")

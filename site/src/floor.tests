@@ -85,7 +85,7 @@ test "the next guest is plainly beyond a rope, however the spotlight was reached
   expect_close_view(tab, 143.7, 210.0)
 }
 
-test "the other rooms close in too" {
+test "the floor closes in on the survivors in the Median Lounge and the Quartile Cellar" {
   tab = open_list(one_typo)
   tab.click("Skip to closing time")
   (room, low, high) = each(("median", 156.0, 180.0), ("quartiles", 148.0, 188.0))
@@ -158,7 +158,7 @@ test "both of the Savings' plaques can be read on a phone" {
   }
 }
 
-test "so can long figures, at either edge" {
+test "plaques with long figures can be read at either edge" {
   set_time_limit(120s)
   (lines, figures) = each(
     ("89827689528\n10226902288\n10465173227", "9,750,360,410 | 11,179,986,044"),

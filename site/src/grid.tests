@@ -65,7 +65,8 @@ test "a sheet has 1 to 200 rows and up to 30 columns" {
   expect read("A,".repeat(30) + "A\n1") fails Refusal.too_many_columns(31)
 }
 
-// The ticket's rules, a character at a time. It gives the rows, or the line that's refused.
+// README.md's rules for a sheet's cells and ditto marks, a character at a time. It gives the rows,
+// or the line that's refused.
 fn model_rows(text: Str, divider: u8) -> (List<Text>, Int?) {
   var rows = List<Text>(), row = List<Text>(), at = 0
   var line = 2

@@ -82,7 +82,7 @@ test "a line that can mean only one thing is read as that" {
   expect guests_in(line) == [(name, number)]
 }
 
-test "the rules can't tell what was meant, so these lines are read too" {
+test "a line that breaks no rule is read, even if something else was meant" {
   (line, name, number) = each(
     ("Name\tQuiz 1", "Name\tQuiz", 1),
     ("Ann 170, Bo: 180", "Ann 170, Bo", 180),
@@ -166,17 +166,17 @@ test "any text is either read whole or refused" (lines: Text) {
   expect guests.size == lines.lines().count(line => not unicode.trim(line).is_empty())
 }
 
-test "a list's own sheet reads back the same" {
+test "a list with odd names reads back the same once it's written out" {
   list = read(Sheet { title: "Odd", lines: "Flat 2, -30\n2019\t1,200.5\nLee, Ann, 5\n7" })
   expect read(list.sheet()) == list
 }
 
-test "so does any list's" (typed: Typed) {
+test "any list reads back the same once it's written out" (typed: Typed) {
   list = typed.list()
   expect read(list.sheet()) == list
 }
 
-test "after what-ifs, a sheet has the same names and numbers" (
+test "after what-ifs, a list that's written out has the same names and numbers" (
   typed: Typed,
   what_ifs: List<WhatIf>,
 ) {
@@ -230,7 +230,7 @@ type Gap = space | comma | tab | colon
 type Short = Int where -999 <= it <= 999
 
 // The generated sheets above leave out whatever is refused, so they'd pass if everything were.
-test "a sheet of ordinary lines is accepted, with each name and number as it was typed" (
+test "a list of ordinary lines is accepted, with each name and number as it was typed" (
   first: (u8, Gap, Short, Places),
   rest: List<(u8, Gap, Short, Places)>,
 ) {

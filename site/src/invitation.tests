@@ -30,7 +30,7 @@ test "any list reads back from its invitation, even after what-ifs" (
   expect unpack(invitation.pack()) == invitation
 }
 
-test "so does a full house of the longest numbers" {
+test "a full house of the longest numbers reads back from its invitation" {
   lines = List.filled_by(200, i => "Student {i}, -999.999999{800 + i}").join("\n")
   invitation = Invitation { list: guest_list.read(Sheet { lines }), reaches: [10, 50, 15] }
   expect unpack(invitation.pack()) == invitation
@@ -56,7 +56,7 @@ test "a link that doesn't give its decimals still opens" {
   expect list.values().map(value => list.amount(value)) == ["1.50 m", "2.25 m"]
 }
 
-test "so does one whose names hold part of a cell" {
+test "a link whose names hold part of a cell still opens" {
   code = codec.base64_url(`{"sheet":{"lines":"Ann\t5 ft, 10\nBo, -, 5"},"reaches":[20,30,15]}`)
   expect unpack(code)?.list.values() == [10, 5]
 }
@@ -114,7 +114,7 @@ fn first_question(sheet: Str) -> Invitation {
   Invitation { list, reaches: [20, 30, 15] }
 }
 
-test "so does one whose names no line could hold" {
+test "a question whose names no line could hold reads back from its invitation" {
   invitation =
     first_question("Name\tScore\n{each("Room 4, 12", "12 34", "Ann;", "=")}\t-1.5\nBo\t2")
   expect unpack(invitation.pack()) == invitation

@@ -30,7 +30,7 @@ test "the turnout follows the question" {
   expect text_of(tab, ".turnout") == "8 came in (100%) + 0 didn't (0%) = 8 (100%)"
 }
 
-test "nothing is converted or guessed" {
+test "a survey's answers aren't converted or guessed" {
   tab = open_survey("Height (cm)\n5'10\"\n170-175\nabout 170\n170 mm\n170")
   expect text_of(tab, ".turnout") == "1 came in (20%) + 4 didn't (80%) = 5 (100%)"
   expect tab.texts(css(".absentees li")) == [
@@ -41,7 +41,7 @@ test "nothing is converted or guessed" {
   ]
 }
 
-test "a switch starts the night over, and keeps the room and the followed guest" {
+test "switching questions starts the night over, and keeps the room and the followed guest" {
   tab = open_survey(class_sheet)
   tab.type("Follow a guest", "Gus")
   enter(tab, "median")
@@ -69,7 +69,7 @@ test "the followed guest is the same row, and is let go if they didn't answer" {
   expect tab.value("Follow a guest") == "" and tab.count(css(".trial")) == 0
 }
 
-test "a switch drops what-ifs and stops the playback, but keeps the multiples" {
+test "switching questions drops what-ifs and stops the playback, but keeps the multiples" {
   tab = open_survey(class_sheet)
   tab.type("Distance to the ropes", "10")
   try_what_if(tab, "Hana", "172.5")
@@ -90,7 +90,7 @@ test "a heading that's too long for the wall is given in full above it" {
   expect text_of(tab, ".whole-heading, .list-title") == "{heading} | {heading[..55]}…"
 }
 
-test "a switch during a drag lets go, even if the two questions' lists are alike" {
+test "switching questions during a drag lets go, even if their lists are alike" {
   tab = open_survey("Name,A,A\nSam,,1\nSam,1,\nAnn,5,5\nBo,9,9")
   tab.finger_down(css(".guest[data-guest='1'] .handle"), 10.0, 10.0)
   tab.finger_move(css(".floor"), 300.0, 230.0)

@@ -8,7 +8,7 @@ fn printed(ropes: Ropes) -> List<Text> {
   [exact.low_anchor, exact.high_anchor, exact.spread, exact.low, exact.high].map(it => write(it, 0))
 }
 
-test "each rule's measures" {
+test "each rule's anchors, spread and ropes are those worked by hand" {
   mean = ropes_of([10, 20, 30], :mean, 25)
   expect of(mean) == Reading { low: -5.0, high: 45.0 }
   expect printed(mean) == ["20", "20", "10", "−5", "45"]
@@ -73,10 +73,7 @@ fn long_hundredths(text: Str) -> Int {
   "{whole}{(fraction else "").pad_end(2, fill: '0')}".to_int() else panic("a rope is a number")
 }
 
-test "the printed ropes give the true verdict on long numbers too" (
-  list: GuestList,
-  policy: Policy,
-) {
+test "the printed ropes give the true verdict on long numbers" (list: GuestList, policy: Policy) {
   for round in Evening(list.values(), policy).rounds {
     (low_text, high_text) = write_ropes(round.ropes, 0)
     (low, high) = (long_hundredths(low_text), long_hundredths(high_text))

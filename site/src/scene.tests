@@ -21,7 +21,7 @@ test "every guest is drawn in view, and on the right side of the ropes" (
 // A long number can be nearer to a rope than floating point can tell. The verdict is still exact.
 const long_number_blur = 0.05
 
-test "that holds for numbers of any length, to a twentieth of a pixel" (
+test "guests with numbers of any length are on the right side of the ropes, to a twentieth of a pixel" (
   list: GuestList,
   policy: Policy,
 ) {

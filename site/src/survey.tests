@@ -20,7 +20,7 @@ test "the class's sheet has two questions, each with its own decimals" {
   ]
 }
 
-test "the same cells with tabs between them give the same" {
+test "a sheet with tabs gives the same survey as one with commas" {
   with_tabs = class_sheet
     .replace(",", "\t")
     .replace("\"Lee\t Cleo\"", "Lee, Cleo")

@@ -13,7 +13,7 @@ test "each slab lies on the last, with its leavers beside it" (
 }
 
 // Beside a very long number, a guest can be nearer to a rope than floating point can tell.
-test "that holds for any list in all three rooms, to a twentieth of a pixel" (
+test "any list's leavers stand beside their slabs in all three rooms, to a twentieth of a pixel" (
   list: GuestList,
   mean: Reach,
   median: Reach,

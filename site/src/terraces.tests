@@ -22,7 +22,7 @@ test "the terraces unfold at closing time, and stay for a replay" {
   expect tab.count(css(".hill")) == 0
 }
 
-test "each evening's totals" {
+test "each evening's terraces have its totals, its ropes and all its guests" {
   tab = open_results()
   expect text_of(tab, ".survivors")
     == "19 of 25 stayed (76%) | 20 of 25 stayed (80%) | 21 of 25 stayed (84%)"
@@ -112,7 +112,7 @@ test "every leaver of a round of six or fewer is named" {
   expect tab.count(css(".unnamed")) == 0
 }
 
-test "those who share a value are named too, but a larger round says how many aren't" {
+test "a round of six names leavers who share a value, and a larger one counts the unnamed" {
   (alike, tags, unnamed) = each((5, 6, ""), (6, 2, "6 unnamed"))
   tab = open_list("Far -50\n" + "Twin 50\n".repeat(alike) + "Bo 2\n".repeat(9))
   tab.click("Unfold the terraces")
@@ -147,7 +147,7 @@ test "no name covers a guest or other text, in any sample" {
   }
 }
 
-test "nor does a long name or a wide one, in a small round or a large one" {
+test "no long or wide name covers a guest or other text, in a small round or a large one" {
   set_time_limit(120s)
   names = ["W".repeat(90), "山田太郎".repeat(3), "Zoë 🕺🕺🕺", "Maximiliana Featherstonehaugh"]
   leavers =

@@ -194,7 +194,7 @@ test "a guest whose digits are the same as before has still been moved" {
   expect table_values(tab) == ["1", "2", "3", "4", "5"] and tab.count(css(".put-back")) == 0
 }
 
-test "a drag goes by the number line after a finer what-if too" {
+test "a drag goes by the number line after a finer what-if" {
   tab = open_tab("/")
   try_what_if(tab, "Ada", "20.5")
   pull_milo_to(tab, "40.0", from: "120.0")

@@ -121,13 +121,17 @@ test "every figure in the working is the true one, rounded as it would be by han
 }
 
 // Generated lists seldom have a size whose mean can end in half a hundredth.
-test "that holds for a class of 40, and a full house" (seed: u32, middle: i16, policy: Policy) {
+test "the working is true and rounded as by hand for a class of 40, and for a full house" (
+  seed: u32,
+  middle: i16,
+  policy: Policy,
+) {
   var rng = random.new(seed)
   size = if seed % 4 == 0 { 200 } else { 40 }
   expect_true_working(List<Value>.filled_by(size, _ => middle + rng.below(9)), policy)
 }
 
-test "and for a full house at the two ends of the number line" (policy: Policy) {
+test "the working is true for a full house at the two ends of the number line" (policy: Policy) {
   lows = each(1, 100, 199)
   values = List<Value>.filled_by(200, i => if i < lows { -max_value } else { max_value })
   expect_true_working(values, policy)
