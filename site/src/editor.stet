@@ -4,7 +4,8 @@ import widgets/dialog
 import ./club
 import ./columns { Columns }
 import ./grid
-import ./guest_list { BadLine, Fault, Refusal, Sheet }
+import ./guest_line { Fault }
+import ./guest_list { BadLine, Refusal, Sheet }
 import ./lists
 import ./numbers
 import ./ropes { max_guests }

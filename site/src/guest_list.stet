@@ -1,7 +1,8 @@
 // A list of named numbers, and how it's read from what someone typed or pasted.
 import json { Json }
 import unicode
-import ./numbers { Misread, Places, Written }
+import ./guest_line { Fault, Origin }
+import ./numbers { Places, Written }
 import ./ropes { Value, max_guests }
 import ./survey { Picks }
 
@@ -15,18 +16,6 @@ pub data Guest { name: Text, value: Value }
 
 pub data GuestList { title: Text, unit: Text, places: Places, guests: List<Guest> }
   where 1 <= guests.size <= max_guests
-
-// A link's lines were written by the page, so its names are already settled. They may be ones that
-// an earlier version took, and that would now be doubted if they were typed.
-pub type Origin = typed | link
-
-pub type Fault =
-  | misread(Misread)
-  | several_numbers
-  | number_not_set_off
-  | loose_minus
-  | empty_cell
-  | too_long_for_list
 
 pub data BadLine { number: Int, text: Text, fault: Fault }
 pub type Refusal = empty | too_many(count: Int) | bad_lines(List<BadLine>)
@@ -74,7 +63,7 @@ fn read_entries(lines: Str, origin: Origin) -> List<Entry> {
   for index, untrimmed in lines.lines() {
     line = unicode.trim(untrimmed)
     if line.is_empty() { continue }
-    (name, number) = read_line(untrimmed, origin) catch fault {
+    (name, number) = guest_line.read(untrimmed, origin) catch fault {
       bad_lines.push(BadLine { number: index + 1, text: line, fault })
       continue
     }
@@ -84,108 +73,6 @@ fn read_entries(lines: Str, origin: Origin) -> List<Entry> {
 
   if not bad_lines.is_empty() { fail Refusal.bad_lines(bad_lines) }
   entries
-}
-
-const marks = ascii_set("\t,;:=")
-const separators = ascii_set(" \t,;:=")
-
-// A name loses all of these from its end at once. If trimming it later laid bare a comma, the name
-// would be shorter each time that its list was written out and read again.
-const trailers = ascii_set(" \t,;:=\r\u{c}")
-
-fn read_line(untrimmed: Str, origin: Origin) -> (Text, Written) {
-  line = unicode.trim(untrimmed)
-  var number_start = line.size
-  while number_start > 0 and not separates(line, number_start - 1) { number_start -= 1 }
-  var name_end = number_start
-  while name_end > 0 and trailers.has(line[name_end - 1]) { name_end -= 1 }
-  (gap, last) = (line[name_end..number_start], line[number_start..])
-  name = if origin == :typed { without_dash(line[..name_end], gap) } else { line[..name_end] }
-
-  number = numbers.read(last) catch misread { fail Fault.misread(misread) }
-
-  // "Player 1,172" could be Player 1 with 172, or Player with 1172.
-  if last.has(',') and gap is "" | " " | "," { fail Fault.misread(:unclear_comma) }
-  if holds_a_number(name) { fail Fault.several_numbers }
-  check_last_cell(untrimmed)
-  if origin == :typed { check_name(name, gap) }
-  (Text(name), number)
-}
-
-// The hyphen in "Ann - 170" is only a dash. It needs a space on each side, and no mark before it.
-fn without_dash(name: Str, gap: Str) -> Str {
-  before = name.strip_suffix(" -") else return name
-  kept = before.trim_end_chars(trailers)
-  if gap.starts_with(" ") and not has_mark(before[kept.size..]) { kept } else { name }
-}
-
-fn has_mark(gap: Str) -> Bool { gap.bytes.any(byte => marks.has(byte)) }
-
-// What comes before the last word may be part of the number, or another column, or another guest.
-fn check_name(name: Str, gap: Str) {
-  cells = cells_of(name)
-  if cells.size > 1 and cells.any(cell => is_meant_as_number(cell)) { fail Fault.several_numbers }
-  if has_mark(gap) { return }
-  if name is "-" | "−" { fail Fault.loose_minus }
-  if cells.any(cell => unicode.words(cell).any(word => is_numeric(word))) {
-    fail Fault.number_not_set_off
-  }
-}
-
-fn cells_of(name: Str) -> List<Str> {
-  var cells = List<Str>(), start = 0
-  for at in 0..=name.size {
-    if at == name.size or (marks.has(name[at]) and separates(name, at)) {
-      cells.push(unicode.trim(name[start..at]))
-      start = at + 1
-    }
-  }
-
-  cells
-}
-
-// A column of 1,75 is a number too, though it isn't one that could be read.
-fn is_meant_as_number(cell: Str) -> Bool {
-  _ = numbers.read(cell) catch misread { return misread != :not_a_number }
-  true
-}
-
-// 5, 5ft and #3 are numeric, and R2D2 isn't.
-fn is_numeric(word: Str) -> Bool {
-  (before_letters, _) = unicode.split_prefix_where(word, char => not unicode.is_letter(char))
-  before_letters.char_list().any(char => unicode.is_digit(char))
-}
-
-// In a row that has cells, the last word needn't be the guest's number. It may be the end of a name
-// whose own cell is empty, or the end of something longer.
-fn check_last_cell(row: Str) {
-  cells = row.split('\t').list().map(cell => unicode.trim(cell))
-  last = cells.find_last_where(cell => not cell.is_empty()) else panic("the row has a number")
-  cell = cells[last]
-  if last < cells.size - 1 and (last == 0 or not numbers.is_number(cell)) { fail Fault.empty_cell }
-
-  // Punctuation begins a cell too, as in "Ann, 1 h 30".
-  var start = cell.size
-  while start > 0 and (cell[start - 1] == ' ' or not separates(cell, start - 1)) { start -= 1 }
-  if last == 0 and start == 0 { return }
-
-  (earlier_words, some(_)) = cell[start..].trim().cut_last(' ') else return
-  if earlier_words.bytes.any(byte => byte.is_digit()) { fail Fault.number_not_set_off }
-  if ["-", "−"].any(minus => earlier_words.starts_with(minus)) { fail Fault.loose_minus }
-}
-
-// A comma or a colon between two digits is taken as part of the number, so that 1:30 is refused
-// and isn't read as 30.
-fn separates(line: Str, at: Int) -> Bool {
-  is_between_digits = 0 < at < line.size - 1 and line[at - 1].is_digit() and line[at + 1].is_digit()
-  separators.has(line[at]) and not (is_between_digits and line[at] is ',' | ':')
-}
-
-// A name may be a year or end in a digit, but a further column or a row of numbers is a mistake.
-fn holds_a_number(name: Str) -> Bool {
-  columns = name.replace("\t", ",").replace(";", ",")
-  if columns.cut_last(',') is (_, some(last)) { return numbers.is_number(last.trim()) }
-  name.has(' ') and name.split(' ').all(word => numbers.is_number(word))
 }
 
 pub fn GuestList.everyone(self) -> List<Int> {
@@ -296,10 +183,10 @@ pub fn GuestList.with_typable_names(self) -> GuestList {
 fn typable(name: Str) -> Text {
   if reads_back(name) { return name }
   if reads_back("“{name}”") { return "“{name}”" }
-  "“{cells_of(name).join(" ")}”"
+  "“{guest_line.with_spaces_for_marks(name)}”"
 }
 
 fn reads_back(name: Str) -> Bool {
-  (as_read, _) = read_line("{name}, 0", :typed) catch _ { return false }
+  (as_read, _) = guest_line.read("{name}, 0", :typed) catch _ { return false }
   as_read == name
 }

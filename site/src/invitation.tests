@@ -1,6 +1,6 @@
 import test_tabs { css, open_tab }
 import ./grid
-import ./guest_list { Origin }
+import ./guest_line { Origin }
 import ./helpers {
   class_sheet, code_in, copy_link, guests_who_are, open_as_friend, open_list, open_survey, text_of,
   try_what_if,

@@ -1,7 +1,8 @@
 // Generated lists, as a class could come by them: typed into the editor, and then played with.
 import unicode
 import ./grid
-import ./guest_list { GuestList, Origin, Sheet }
+import ./guest_line { Origin }
+import ./guest_list { GuestList, Sheet }
 import ./numbers { Places }
 import ./ropes { Value }
 import ./survey { Picks, Survey }
