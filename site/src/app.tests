@@ -1,12 +1,12 @@
 import random
 import test_tabs { BrowserTab, css, open_tab }
-import ./guest_list { Sheet }
 import ./helpers {
   enter, guests_who_are, open_list, percent_by_hand, sum_line, text_of, try_what_if,
 }
 import ./invitation { Invitation }
 import ./model { model_exits }
 import ./ropes { Reach, Rule, Value }
+import ./typed_list { TypedList }
 
 with test_tabs
 
@@ -71,7 +71,7 @@ test "at every step, the page shows what the textbook gives" {
   values = List<Value>.filled_by(5 + rng.below(8), _ => 120 / (1 + rng.below(20)))
   reaches = List<Reach>.filled_by(3, _ => 10 + rng.below(16))
   lines = List.filled_by(values.size, guest => "G{guest}, {values[guest]}")
-  list = guest_list.read(Sheet { lines: lines.join("\n") })
+  list = typed_list.read(TypedList { lines: lines.join("\n") })
   exits = Rule.all.map(rule => model_exits(values, rule, reaches[Int(rule)]))
   own_exits = exits[Int(room)]
   last_round = own_exits.map(exit => (exit else -1) + 1).max() else panic("there are guests")
@@ -156,7 +156,7 @@ test "however long a list's words are, nothing is pushed out of sight" {
   word = "w".repeat(each(16, 60, 400))
   width = each(360, 1280)
   lines = "{word} 100\n" + "Bo 2\n".repeat(7)
-  list = guest_list.read(Sheet { title: word, unit: word, lines })
+  list = typed_list.read(TypedList { title: word, unit: word, lines })
   tab = open_tab("/#{Invitation { list, reaches: [20, 30, 15] }.pack()}")
   tab.resize(width, 740)
   try_what_if(tab, word, "99")

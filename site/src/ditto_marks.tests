@@ -1,7 +1,7 @@
 // What the page does with a sheet that has ditto marks. grid.tests tries the rule itself.
 import json
 import test_tabs { css, open_tab }
-import ./guest_list { Sheet }
+import ./form { Form }
 import ./helpers { guests_who_are, open_list, open_survey, text_of }
 import ./survey { Picks }
 
@@ -30,7 +30,7 @@ test "a sheet with ditto marks is refused until they're written out" {
 }
 
 test "a saved survey with ditto marks is kept, and can be mended" {
-  saved = json.encode(Sheet { lines: towns("\"", "\""), survey: Picks {} })
+  saved = json.encode(Form { text: towns("\"", "\""), picks: Picks {} })
   tab = open_tab("/")
   tab.store(:local, "own-list", saved)
   tab.reload()

@@ -3,49 +3,51 @@ import storage
 import widgets/dialog
 import ./club
 import ./columns { Columns }
+import ./form { Form }
 import ./grid
 import ./guest_line { Fault }
-import ./guest_list { BadLine, Refusal, Sheet }
 import ./lists
 import ./numbers
 import ./ropes { max_guests }
 import ./survey { Picks, Survey }
+import ./typed_list { BadLine, Refusal }
+import ./write_back
 
 const most_problems = 4
 const list_example = "Ada 38\nBen 44.5\nCleo 37"
 const survey_example = "Name,Height (cm),Commute (min)\nAda,160,10\nBen,162 cm,12"
 
 // What's half typed outlasts a slip of the Escape key, and a reload too.
-live draft = storage.slot("draft-list", Sheet {})
+live draft = storage.slot("draft-list", Form {})
 
 // A list has no picks, so a survey's wait here while the draft is a list.
 live set_aside = storage.slot("draft-picks", Picks {})
 
-fn replace_draft(sheet: Sheet) {
-  if @draft.value.survey is some(picks) { @set_aside.set(picks) }
-  @draft.set(sheet)
+fn replace_draft(form: Form) {
+  if @draft.value.picks is some(picks) { @set_aside.set(picks) }
+  @draft.set(form)
 }
 
 pub view Editor(on.close) {
-  live sheet = @draft.value
-  live is_survey = @sheet.survey is not none
-  live checked = check(@sheet)
+  live form = @draft.value
+  live is_survey = @form.picks is not none
+  live checked = check(@form)
 
   <dialog.Dialog class="editor" aria-label="Your guest list" on.close={on.close()}>
-    <form on.submit={if lists.save_and_open(@sheet) { on.close() }}>
+    <form on.submit={if lists.save_and_open(@form) { on.close() }}>
       <h2>"Your guest list"</h2>
       <div class="segmented" role="group" aria-label="What you have">
         <button
           type="button"
           aria-pressed={not @is_survey}
-          on.click={replace_draft(Sheet { ..@sheet, survey: none })}
+          on.click={replace_draft(Form { ..@form, picks: none })}
         >
           "A list"
         </button>
         <button
           type="button"
           aria-pressed={@is_survey}
-          on.click={replace_draft(Sheet { ..@sheet, survey: @sheet.survey else @set_aside.value })}
+          on.click={replace_draft(Form { ..@form, picks: @form.picks else @set_aside.value })}
         >
           "A survey sheet"
         </button>
@@ -57,7 +59,7 @@ pub view Editor(on.close) {
             <input
               maxlength="40"
               placeholder="Shoe sizes"
-              value={@sheet.title}
+              value={@form.title}
               on.input={@draft.change(it => it.title = copy value)}
             />
           </label>
@@ -66,7 +68,7 @@ pub view Editor(on.close) {
             <input
               maxlength="12"
               placeholder="Optional"
-              value={@sheet.unit}
+              value={@form.unit}
               on.input={@draft.change(it => it.unit = copy value)}
             />
           </label>
@@ -79,29 +81,29 @@ pub view Editor(on.close) {
           spellcheck="false"
           class.rows={@is_survey}
           placeholder={if @is_survey { survey_example } else { list_example }}
-          value={@sheet.lines}
-          on.input={@draft.change(it => it.lines = copy value)}
+          value={@form.text}
+          on.input={@draft.change(it => it.text = copy value)}
         ></textarea>
       </label>
       if @checked.survey is some(found) {
-        <Columns survey={found} on.pick={@draft.change(it => it.survey = copy value)}/>
+        <Columns survey={found} on.pick={@draft.change(it => it.picks = copy value)}/>
       }
       <div
         class="check"
-        class.refused={not @checked.is_ready and not @sheet.lines.is_blank()}
+        class.refused={not @checked.is_ready and not @form.text.is_blank()}
         role="status"
       >
         for i, line in @checked.messages key i { <p>{line}</p> }
       </div>
       <footer>
         // These fill only an empty box, so that they can't wipe out a list that's half typed.
-        if @sheet.lines.is_blank() {
-          if lists.own_sheet is some(saved) {
+        if @form.text.is_blank() {
+          if lists.own_form is some(saved) {
             <button type="button" class="ghost" on.click={replace_draft(saved)}>
               "Copy the saved list"
             </button>
           }
-          <button type="button" class="ghost" on.click={replace_draft(floor_sheet())}>
+          <button type="button" class="ghost" on.click={replace_draft(floor_form())}>
             "Copy the list on the floor"
           </button>
         }
@@ -112,16 +114,16 @@ pub view Editor(on.close) {
   </dialog.Dialog>
 }
 
-fn floor_sheet() -> Sheet {
-  if club.question is none { club.list.sheet() } else { club.list.with_typable_names().sheet() }
+fn floor_form() -> Form {
+  Form.of_list(write_back.for_editor(club.list, club.question is not none))
 }
 
 data Checked { is_ready: Bool, messages: List<Text>, survey: Survey? = none }
 
 // The range is read back, so that a slip such as a lost minus sign can be seen.
-fn check(sheet: Sheet) -> Checked {
-  if sheet.survey is some(picks) { return check_survey(sheet.lines, picks) }
-  list = guest_list.read(sheet) catch refusal {
+fn check(form: Form) -> Checked {
+  if form.picks is some(picks) { return check_survey(form.text, picks) }
+  list = typed_list.read(form.as_list()) catch refusal {
     return Checked { is_ready: false, messages: explain(refusal) }
   }
 

@@ -2,6 +2,7 @@ import test_tabs { css, open_tab, wait }
 import ./helpers {
   class_sheet, copy_link, guests_who_are, open_as_friend, open_list, open_survey, text_of,
 }
+import ./typed_list { TypedList }
 
 with test_tabs
 
@@ -62,11 +63,11 @@ test "whatever an unclear comma was meant as, the advice says how to write that"
     ("1,200", "Guest 1", "1,200"),
   )
   (before, after) = line.cut_last(',')
-  message = check(Sheet { lines: line }).messages[0]
+  message = check(Form { text: line }).messages[0]
   advised = Remedy.all.filter(remedy => message.contains(remedy.advice))
   expect advised.any(remedy => {
-    mended = Sheet { lines: "{before}{remedy.comma_becomes}{after else ""}" }
-    list = guest_list.try_read(mended) else return false
+    mended = TypedList { lines: "{before}{remedy.comma_becomes}{after else ""}" }
+    list = typed_list.try_read(mended) else return false
     list.guests[0].name == name and list.amount(list.guests[0].value) == amount
   })
 }
@@ -82,9 +83,9 @@ test "a doubtful line is named, with advice that mends it" {
     ("- 5", "Join it to the number", "-5", ("Guest 1", -5)),
     ("Di, - 5", "take it out", "Di, 5", ("Di", 5)),
   )
-  [message] = check(Sheet { lines: "\n{line}" }).messages else panic("there's one problem")
+  [message] = check(Form { text: "\n{line}" }).messages else panic("there's one problem")
   expect message.starts_with("Line 2, “{line}”, ") and message.contains(advice)
-  guest = guest_list.read(Sheet { lines: mended }).guests[0]
+  guest = typed_list.read(TypedList { lines: mended }).guests[0]
   expect (guest.name[..], Int(guest.value)) == first_guest
 }
 

@@ -8,6 +8,7 @@ import ./helpers {
 import ./made_up { Surveyed, Typed, WhatIf }
 import ./samples { Sample }
 import ./survey { Picks, Survey }
+import ./typed_list { TypedList }
 
 test "an invitation reads back, unless it's been cut short" (sample: Sample, reach: Reach) {
   invitation = Invitation { list: sample.list(), reaches: [reach, 30, 15] }
@@ -32,7 +33,7 @@ test "any list reads back from its invitation, even after what-ifs" (
 
 test "a full house of the longest numbers reads back from its invitation" {
   lines = List.filled_by(200, i => "Student {i}, -999.999999{800 + i}").join("\n")
-  invitation = Invitation { list: guest_list.read(Sheet { lines }), reaches: [10, 50, 15] }
+  invitation = Invitation { list: typed_list.read(TypedList { lines }), reaches: [10, 50, 15] }
   expect unpack(invitation.pack()) == invitation
 }
 

@@ -17,14 +17,14 @@ pub view ListBar() {
         {sample.label}
       </button>
     }
-    if lists.own_list is not none {
+    if lists.own_party is not none {
       <button class="choice" aria-pressed={lists.source == :own} on.click={lists.open_own()}>
         "Your list"
       </button>
     }
     <button class="edit" on.click={@is_editing = true}>
       <Icon name={icons.pencil}/>
-      if lists.own_sheet is none { "Enter your own" } else { "Edit your list" }
+      if lists.own_form is none { "Enter your own" } else { "Edit your list" }
     </button>
     <button
       class="icon ghost"

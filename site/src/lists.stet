@@ -5,26 +5,27 @@ import storage
 import widgets/toasts
 import ./clock
 import ./club { Party }
+import ./form { Form }
 import ./grid
-import ./guest_list { Sheet }
 import ./invitation { Invitation }
 import ./ropes { Rule }
 import ./samples { Sample }
 import ./survey { Survey }
+import ./typed_list
 
 pub type Source = sample(Sample) | own | invited
 
 pub var source = Source.sample(:commutes)
 
-live saved = storage.slot("own-list", Sheet {})
-pub live own_sheet: Sheet? = if @saved.value.lines.is_blank() { none } else { @saved.value }
+live saved = storage.slot("own-list", Form {})
+pub live own_form: Form? = if @saved.value.text.is_blank() { none } else { @saved.value }
 
-// An earlier version of the page may have saved a sheet that this one refuses.
-pub live own_list = party_of(@saved.value)
+// An earlier version of the page may have saved a list or a survey that this one refuses.
+pub live own_party = party_of(@saved.value)
 
-fn party_of(sheet: Sheet) -> Party? {
-  picks = sheet.survey else return Party { list: try guest_list.try_read(sheet) }
-  cells = grid.read(sheet.lines) catch _ { return none }
+fn party_of(form: Form) -> Party? {
+  picks = form.picks else return Party { list: try typed_list.try_read(form.as_list()) }
+  cells = grid.read(form.text) catch _ { return none }
   questions = Survey(cells, picks).questions()
   Party { list: try questions.first()?.list, questions }
 }
@@ -32,7 +33,7 @@ fn party_of(sheet: Sheet) -> Party? {
 task return_to_own_list {
   if not router.fragment().is_empty() { return }
   open_own()
-  if @own_sheet is not none and @own_list is none {
+  if @own_form is not none and @own_party is none {
     toasts.show(
       "Your saved list has a line that can't be read. Edit your list to mend it.",
       kind: :warning,
@@ -87,7 +88,7 @@ fn open(source: Source, party: Party) {
 pub fn open_sample(sample: Sample) { open(:sample(sample), Party { list: sample.list() }) }
 
 pub fn open_own() {
-  if @own_list is some(party) { open(:own, party) }
+  if @own_party is some(party) { open(:own, party) }
 }
 
 pub fn open_question(index: Int) {
@@ -95,10 +96,10 @@ pub fn open_question(index: Int) {
   clock.start_over()
 }
 
-// Returns false, and changes nothing, if the sheet can't be read.
-pub fn save_and_open(sheet: Sheet) -> Bool {
-  party = party_of(sheet) else return false
-  @saved.set(sheet)
+// Returns false, and changes nothing, if the form can't be read.
+pub fn save_and_open(form: Form) -> Bool {
+  party = party_of(form) else return false
+  @saved.set(form)
   open(:own, party)
   true
 }

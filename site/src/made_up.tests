@@ -2,10 +2,11 @@
 import unicode
 import ./grid
 import ./guest_line { Origin }
-import ./guest_list { GuestList, Sheet }
+import ./guest_list { GuestList }
 import ./numbers { Places }
 import ./ropes { Value }
 import ./survey { Picks, Survey }
+import ./typed_list { TypedList }
 
 // Random text seldom has the characters that part a name from its number, so names are made of
 // these.
@@ -43,15 +44,15 @@ fn spell(words: Words) -> Text { words.map(piece => Text(piece.text)).join("") }
 
 // The list that's left once each line that's refused has been taken out.
 pub fn Typed.list(self, origin: Origin = :typed) -> GuestList {
-  var sheet = Sheet { title: spell(@title), unit: spell(@unit) }
+  var typed = TypedList { title: spell(@title), unit: spell(@unit) }
   for line in @lines {
     text = "{spell(line.name)} {numbers.write_plain(line.digits, line.places)}\n"
-    longer = Sheet { ..sheet, lines: sheet.lines + text }
-    if guest_list.try_read(longer, origin: origin) is not none { sheet = longer }
+    longer = TypedList { ..typed, lines: typed.lines + text }
+    if typed_list.try_read(longer, origin: origin) is not none { typed = longer }
   }
 
-  if sheet.lines.is_empty() { sheet.lines = "0" }
-  guest_list.read(sheet, origin: origin)
+  if typed.lines.is_empty() { typed.lines = "0" }
+  typed_list.read(typed, origin: origin)
 }
 
 pub data Surveyed { title: Words, unit: Words, rows: List<(Words, i16)> } where 1 <= rows.size <= 8

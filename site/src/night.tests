@@ -1,8 +1,8 @@
-import ./guest_list { Sheet }
+import ./typed_list { TypedList }
 
 test "a night goes beat by beat, and names its leavers by value and then by name" {
   lines = "Zed 70\nAnn 9\nBo 10\nCy 10\nAl 70\nDi 11\nEd 12\nFlo -50\nGil 16"
-  played = Night(guest_list.read(Sheet { lines }), Policy { rule: :median, reach: 30 })
+  played = Night(typed_list.read(TypedList { lines }), Policy { rule: :median, reach: 30 })
 
   // The ropes go from 11 ± 6 to 10.5 ± 3, and then to 10 ± 3.
   beats = List.filled_by(6, step => played.beat(step))

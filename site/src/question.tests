@@ -1,4 +1,5 @@
-import ./guest_list { Sheet }
+import ./typed_list { TypedList }
+import ./write_back
 
 fn title_and_unit(cell: Str) -> (Text, Text) {
   heading = Heading(cell, 2)
@@ -60,7 +61,7 @@ fn ask_about(cells: [Text]) -> Question? {
 
 test "those who didn't answer aren't guests" {
   question = ask_about(["", "1.5 m", "far", "2"]) else panic("there are answers")
-  expect question.list.sheet().lines == "Row 1, 1.5\nRow 3, 2.0"
+  expect write_back.as_typed(question.list).lines == "Row 1, 1.5\nRow 3, 2.0"
   expect question.came_in == [1, 3] and question.absent() == [0, 2]
   expect [0, 1, 2, 3].map(row => question.guest_from(row)) == [none, 0, none, 1]
 }
@@ -80,5 +81,5 @@ test "a question's list is the one that its answers would give if they were type
   lines = List.filled_by(cells.size, row => "Row {row}, {cells[row]}")
   typed = lines.filter(line => not line.ends_with("idk")).join("\n")
   expect ask_about(cells)?.list
-    == guest_list.try_read(Sheet { title: "Jump", unit: "m", lines: typed })
+    == typed_list.try_read(TypedList { title: "Jump", unit: "m", lines: typed })
 }

@@ -1,5 +1,6 @@
 // Made-up lists, each of which shows something about the rules.
-import ./guest_list { GuestList, Sheet }
+import ./guest_list { GuestList }
+import ./typed_list { TypedList }
 
 pub table Sample | label: Str | title: Str                  | unit: Str | guests: Str {
   commutes       | "Commutes" | "Time to get to class"      | "min"     | commute_times
@@ -31,10 +32,7 @@ const sibling_counts = """
   Nia 1, Omar 7, Pia 0, Quinn 1, Rosa 2, Sami 1, Tess 1, Uma 2, Vik 1, Wren 1
   """
 
-pub fn Sample.sheet(self) -> Sheet {
-  Sheet { title: @title, unit: @unit, lines: @guests.replace(", ", "\n") }
-}
-
 pub fn Sample.list(self) -> GuestList {
-  guest_list.read(@sheet()) catch _ { panic("every sample is well formed") }
+  typed = TypedList { title: @title, unit: @unit, lines: @guests.replace(", ", "\n") }
+  typed_list.read(typed) catch _ { panic("every sample is well formed") }
 }

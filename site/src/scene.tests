@@ -1,11 +1,11 @@
-import ./guest_list { Sheet }
 import ./night { by_value }
 import ./ropes { Policy, Reach, Rule }
 import ./samples { Sample }
+import ./typed_list { TypedList }
 
 fn night_of(numbers: [i8], rule: Rule, reach: Reach) -> Night {
   lines = numbers.map(number => "{Int(number) * Int(number).abs()}").join("\n")
-  list = guest_list.try_read(Sheet { lines }) else panic("those are numbers")
+  list = typed_list.try_read(TypedList { lines }) else panic("those are numbers")
   Night(list, Policy { rule, reach })
 }
 
@@ -29,7 +29,7 @@ test "guests with numbers of any length are on the right side of the ropes, to a
 }
 
 test "a guest who is a hair inside a rope is drawn at it, but isn't said to be on it" {
-  list = guest_list.read(Sheet { lines: "42506199\n1\n0\n0" })
+  list = typed_list.read(TypedList { lines: "42506199\n1\n0\n0" })
   played = Night(list, Policy { rule: :mean, reach: 15 })
   expect played.standing(0, played.beat(0)) == :dancing
   expect_true_scenes(played, long_number_blur)
@@ -114,7 +114,7 @@ test "both plaques can be read wherever the ropes are, and hang by them if there
 }
 
 test "the longest figures fit side by side on a phone" {
-  list = guest_list.read(Sheet { lines: "-999999999999\n999999999998" })
+  list = typed_list.read(TypedList { lines: "-999999999999\n999999999998" })
   expect_true_scenes(Night(list, Policy { rule: each(Rule.all), reach: 49 }), long_number_blur)
 }
 
@@ -141,12 +141,12 @@ test "however far out some guests were, those who are left fill a third of the v
 ) {
   near = ([first] + crowd[..min(crowd.size, 20)]).map(number => "{number}")
   typos = far[..min(far.size, 4)].map(((digits, zeros)) => "{Int(digits) * 10.pow(zeros % 5)}")
-  list = guest_list.read(Sheet { lines: (near + typos).join("\n") })
+  list = typed_list.read(TypedList { lines: (near + typos).join("\n") })
   expect_true_scenes(Night(list, policy), 0.0)
 }
 
 test "a crowd that's all alike keeps the narrowest view" {
-  list = guest_list.read(Sheet { lines: "170\n".repeat(9) + "1700" })
+  list = typed_list.read(TypedList { lines: "170\n".repeat(9) + "1700" })
   played = Night(list, Policy { rule: :mean, reach: 20 })
   axis = camera(played, played.beat(played.last_step()), 880.0)
   expect (axis.low, axis.high) == (168.0, 172.0)

@@ -1,4 +1,5 @@
 import ./helpers { class_sheet }
+import ./write_back
 
 fn survey_of(text: Str, picks: Picks = Picks {}) -> Survey { Survey(grid.read(text), picks) }
 
@@ -7,7 +8,7 @@ fn offered(survey: Survey) -> List<Text> {
 }
 
 fn guests(survey: Survey) -> List<Text> {
-  survey.questions().map(it => it.list.sheet().lines.replace("\n", "; "))
+  survey.questions().map(it => write_back.as_typed(it.list).lines.replace("\n", "; "))
 }
 
 test "the class's sheet has two questions, each with its own decimals" {
