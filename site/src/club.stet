@@ -1,5 +1,5 @@
 // What the page knows: the list, each room's policy, and which room and guest are being watched.
-import ./guest_list { GuestList }
+import ./admission { Party }
 import ./night
 import ./numbers { Written }
 import ./question { Question }
@@ -28,9 +28,6 @@ pub live depths = scene.depths(night.by_value(@entered))
 
 pub live moved =
   @list.everyone().filter(guest => @list.billionths(guest) != @entered.billionths(guest))
-
-// Who comes to the club: an ordinary list, or those who answered a survey's first question.
-pub data Party { list: GuestList, questions: List<Question> = [] }
 
 pub fn admit(party: Party) {
   (@entered, @list, @followed) = (party.list, party.list, none)

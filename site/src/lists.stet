@@ -3,15 +3,13 @@ import browser
 import router
 import storage
 import widgets/toasts
+import ./admission { Party }
 import ./clock
-import ./club { Party }
+import ./club
 import ./form { Form }
-import ./grid
 import ./invitation { Invitation }
 import ./ropes { Rule }
 import ./samples { Sample }
-import ./survey { Survey }
-import ./typed_list
 
 pub type Source = sample(Sample) | own | invited
 
@@ -21,14 +19,7 @@ live saved = storage.slot("own-list", Form {})
 pub live own_form: Form? = if @saved.value.text.is_blank() { none } else { @saved.value }
 
 // An earlier version of the page may have saved a list or a survey that this one refuses.
-pub live own_party = party_of(@saved.value)
-
-fn party_of(form: Form) -> Party? {
-  picks = form.picks else return Party { list: try typed_list.try_read(form.as_list()) }
-  cells = grid.read(form.text) catch _ { return none }
-  questions = Survey(cells, picks).questions()
-  Party { list: try questions.first()?.list, questions }
-}
+pub live own_party = admission.party_of(@saved.value)
 
 task return_to_own_list {
   if not router.fragment().is_empty() { return }
@@ -98,7 +89,7 @@ pub fn open_question(index: Int) {
 
 // Returns false, and changes nothing, if the form can't be read.
 pub fn save_and_open(form: Form) -> Bool {
-  party = party_of(form) else return false
+  party = admission.party_of(form) else return false
   @saved.set(form)
   open(:own, party)
   true
