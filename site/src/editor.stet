@@ -13,6 +13,11 @@ import ./write_back
 const list_example = "Ada 38\nBen 44.5\nCleo 37"
 const survey_example = "Name,Height (cm),Commute (min)\nAda,160,10\nBen,162 cm,12"
 
+table Kind | choice: Str      | box_label: Str      | example: Str {
+  list     | "A list"         | "Names and numbers" | list_example
+  survey   | "A survey sheet" | "Headings and rows" | survey_example
+}
+
 // What's half typed outlasts a slip of the Escape key, and a reload too.
 live draft = storage.slot("draft-list", Form {})
 
@@ -24,9 +29,18 @@ fn replace_draft(form: Form) {
   @draft.set(form)
 }
 
+fn switch_to(kind: Kind) {
+  picks: Picks? = match kind {
+    :list => none
+    :survey => @draft.value.picks else @set_aside.value
+  }
+
+  replace_draft(Form { ..@draft.value, picks })
+}
+
 pub view Editor(on.close) {
   live form = @draft.value
-  live is_survey = @form.picks is not none
+  live kind = if @form.picks is none { Kind.list } else { Kind.survey }
   live checked = admission.check(@form)
   live is_ready = @checked.decision is :admit(_)
 
@@ -34,50 +48,20 @@ pub view Editor(on.close) {
     <form on.submit={if lists.save_and_open(@form) { on.close() }}>
       <h2>"Your guest list"</h2>
       <div class="segmented" role="group" aria-label="What you have">
-        <button
-          type="button"
-          aria-pressed={not @is_survey}
-          on.click={replace_draft(Form { ..@form, picks: none })}
-        >
-          "A list"
-        </button>
-        <button
-          type="button"
-          aria-pressed={@is_survey}
-          on.click={replace_draft(Form { ..@form, picks: @form.picks else @set_aside.value })}
-        >
-          "A survey sheet"
-        </button>
+        for other in Kind.all {
+          <button type="button" aria-pressed={other == @kind} on.click={switch_to(other)}>
+            {other.choice}
+          </button>
+        }
       </div>
-      if not @is_survey {
-        <div class="about">
-          <label>
-            "What was measured"
-            <input
-              maxlength="40"
-              placeholder="Shoe sizes"
-              value={@form.title}
-              on.input={@draft.change(it => it.title = copy value)}
-            />
-          </label>
-          <label>
-            "Unit"
-            <input
-              maxlength="12"
-              placeholder="Optional"
-              value={@form.unit}
-              on.input={@draft.change(it => it.unit = copy value)}
-            />
-          </label>
-        </div>
-      }
+      if @kind == :list { <TitleAndUnit/> }
       <label>
-        if @is_survey { "Headings and rows" } else { "Names and numbers" }
+        {@kind.box_label}
         <textarea
           autofocus
           spellcheck="false"
-          class.rows={@is_survey}
-          placeholder={if @is_survey { survey_example } else { list_example }}
+          class.rows={@kind == :survey}
+          placeholder={@kind.example}
           value={@form.text}
           on.input={@draft.change(it => it.text = copy value)}
         ></textarea>
@@ -90,16 +74,7 @@ pub view Editor(on.close) {
       </div>
       <footer>
         // These fill only an empty box, so that they can't wipe out a list that's half typed.
-        if @form.text.is_blank() {
-          if lists.own_form is some(saved) {
-            <button type="button" class="ghost" on.click={replace_draft(saved)}>
-              "Copy the saved list"
-            </button>
-          }
-          <button type="button" class="ghost" on.click={replace_draft(floor_form())}>
-            "Copy the list on the floor"
-          </button>
-        }
+        if @form.text.is_blank() { <CopyButtons/> }
         <button type="button" on.click={on.close()}>"Not now"</button>
         <button class="primary" disabled={not @is_ready}>"Open the doors"</button>
       </footer>
@@ -107,6 +82,40 @@ pub view Editor(on.close) {
   </dialog.Dialog>
 }
 
-fn floor_form() -> Form {
-  Form.of_list(write_back.for_editor(club.list, club.question is not none))
+view TitleAndUnit() {
+  <div class="about">
+    <label>
+      "What was measured"
+      <input
+        maxlength="40"
+        placeholder="Shoe sizes"
+        value={@draft.value.title}
+        on.input={@draft.change(it => it.title = copy value)}
+      />
+    </label>
+    <label>
+      "Unit"
+      <input
+        maxlength="12"
+        placeholder="Optional"
+        value={@draft.value.unit}
+        on.input={@draft.change(it => it.unit = copy value)}
+      />
+    </label>
+  </div>
+}
+
+view CopyButtons() {
+  if lists.own_form is some(saved) {
+    <button type="button" class="ghost" on.click={replace_draft(saved)}>
+      "Copy the saved list"
+    </button>
+  }
+  <button type="button" class="ghost" on.click={copy_the_floor()}>
+    "Copy the list on the floor"
+  </button>
+}
+
+fn copy_the_floor() {
+  replace_draft(Form.of_list(write_back.for_editor(club.list, club.question is not none)))
 }
