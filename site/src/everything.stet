@@ -1,11 +1,12 @@
 // Who is average at everything, with a table of each person's fate in each question.
 import fields
 import extra/data_table
+import ./cards { Cards, Group }
 import ./club
-import ./fates { Fate }
+import ./fate_label { FateLabel }
+import ./fates
 import ./night { Night }
 import ./rooms
-import ./shares
 
 data Person { row: Int, name: Text }
 Person is fields.Fields
@@ -18,9 +19,12 @@ pub view Everything() {
   live as_entered = club.questions.map(it => fates.in_question(it, Night(it.list, @policy)))
   live on_the_floor = fates.in_question(club.questions[club.asked], club.watched)
   live by_question = @as_entered[..club.asked] + [@on_the_floor] + @as_entered[club.asked + 1..]
-  live groups = fates.groups(@by_question, @names.size)
-  live split =
-    shares.of_three(@groups.always_stayed.size, @groups.shown_the_door.size, @groups.rest.size)
+  live rows = fates.groups(@by_question, @names.size)
+  live groups = [
+    Group { title: "Stayed in every question", members: @rows.always_stayed },
+    Group { title: "Shown the door at least once", members: @rows.shown_the_door },
+    Group { title: "Never shown the door, but missed a question", members: @rows.rest },
+  ]
 
   live people = List.filled_by(@names.size, row => Person { row, name: @names[row] })
   live columns = [data_table.column("name", "Guest")] + List.filled_by(
@@ -31,26 +35,9 @@ pub view Everything() {
 
   <section class="everything" data-room={club.room.name} aria-label="Average at everything">
     <p class="lead">"In the " <b>{rooms.name(club.room)}</b> ", at {rooms.formula(@policy)}."</p>
-    <div class="groups">
-      <Group
-        title="Stayed in every question"
-        rows={@groups.always_stayed}
-        share={@split.0}
-        names={@names}
-      />
-      <Group
-        title="Shown the door at least once"
-        rows={@groups.shown_the_door}
-        share={@split.1}
-        names={@names}
-      />
-      <Group
-        title="Never shown the door, but missed a question"
-        rows={@groups.rest}
-        share={@split.2}
-        names={@names}
-      />
-    </div>
+    <Cards groups={@groups} style={:group}>
+      view names(group) { <Members group={group} names={@names}/> }
+    </Cards>
     <data_table.Table
       table={@table}
       label="Each person's fate in each question"
@@ -59,7 +46,7 @@ pub view Everything() {
     >
       view cell(person, field) {
         if field.to_int() is some(index) {
-          <Outcome fate={@by_question[index][person.row]}/>
+          <FateLabel fate={@by_question[index][person.row]} class="outcome"/>
         } else {
           <span class="person">{person.name}</span>
         }
@@ -70,22 +57,12 @@ pub view Everything() {
 }
 
 // A name may have a comma in it, so each is set apart.
-view Group(title: Str, rows: [Int], share: Int, names: [Text]) {
-  <div class="group">
-    <span class="tally"><b>{rows.size}</b>" ({share}%)"</span>
-    <h3>{title}</h3>
-    if rows.is_empty() {
-      <p>"Nobody"</p>
-    } else {
-      <ul tabindex="0" aria-label={title}>
-        for row in rows { <li>{names[row]}</li> }
-      </ul>
-    }
-  </div>
-}
-
-view Outcome(fate: Fate) {
-  <span class="outcome" class.stayed={fate == :stayed} class.absent={fate == :absent}>
-    {fate.text()}
-  </span>
+view Members(group: Group, names: [Text]) {
+  if group.members.is_empty() {
+    <p>"Nobody"</p>
+  } else {
+    <ul class="members" tabindex="0" aria-label={group.title}>
+      for row in group.members { <li>{names[row]}</li> }
+    </ul>
+  }
 }
