@@ -9,9 +9,7 @@ h2 { margin: 0; font: italic 1.3rem var(--font-heading); color: var(--room) }
 .deck { width: min(23rem, 100%); display: grid; gap: 0.5rem; align-content: center; justify-items: center; margin-inline: auto }
 .transport { display: flex; gap: 0.4rem }
 .play { min-width: 9.5rem; background: var(--room); color: #14081f; font-weight: 700 }
-.head-count { margin: 0; text-align: center; color: var(--muted-foreground); font-variant-numeric: tabular-nums }
-.head-count span { white-space: nowrap }
-.head-count b { color: var(--foreground) }
+.head-count { text-align: center }
 
 @media (width < 700px) {
   .booth { flex-direction: column-reverse }
@@ -20,5 +18,5 @@ h2 { margin: 0; font: italic 1.3rem var(--font-heading); color: var(--room) }
 
 /* Only some head counts would fit on one line here, so they all take two. */
 @media (width < 440px) {
-  .head-count span:last-child { display: block }
+  .head-count :global(span:last-child) { display: block }
 }

@@ -3,11 +3,11 @@ import icons { Icon }
 import ./clock
 import ./club
 import ./shares
+import ./sum { Sum }
 import ./words
 
 pub view Booth() {
   live roll_call = club.watched.roll_call(clock.beat)
-  live split = shares.head_count(club.watched, clock.beat)
 
   <div class="booth">
     <div class="story" role="status">
@@ -16,13 +16,12 @@ pub view Booth() {
     </div>
     <div class="deck">
       <Transport/>
-      <p class="head-count">
-        <span><b>{@roll_call.inside.size}</b>" inside ({@split.0}%)"</span>
-        " "
-        <span>"+ "<b>{@roll_call.outside.size}</b>" outside ({@split.1}%)"</span>
-        " "
-        <span>"= {club.list.guests.size} (100%)"</span>
-      </p>
+      <Sum
+        class="head-count"
+        counts={(@roll_call.inside.size, @roll_call.outside.size)}
+        words={("inside", "outside")}
+        shares={shares.head_count(club.watched, clock.beat)}
+      />
     </div>
   </div>
 }

@@ -22,8 +22,10 @@ pub fn GuestList.amount(self, value: Value) -> Text {
   if @unit.is_empty() { @number(value) } else { "{@number(value)} {@unit}" }
 }
 
-pub fn GuestList.heading(self) -> Text {
-  if @unit.is_empty() { @title } else { "{@title} ({@unit})" }
+pub fn GuestList.heading(self) -> Text { write_heading(@title, @unit) }
+
+pub fn write_heading(title: Str, unit: Str) -> Text {
+  if unit.is_empty() { title } else { "{title} ({unit})" }
 }
 
 // The same guests and numbers, written with this many decimals, if they all still fit.

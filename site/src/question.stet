@@ -29,9 +29,7 @@ fn cut_unit(cell: Str) -> (Str, Str) {
   (cell, "")
 }
 
-pub fn Heading.text(self) -> Text {
-  if @unit.is_empty() { @title } else { "{@title} ({@unit})" }
-}
+pub fn Heading.text(self) -> Text { guest_list.write_heading(@title, @unit) }
 
 // An answer is a number, perhaps followed by this heading's unit.
 pub fn Heading.answer(self, cell: Str) -> Written? {

@@ -4,8 +4,6 @@
 label { display: flex; gap: 0.75rem; align-items: center; min-width: 0 }
 select { width: auto; min-width: 0; text-overflow: ellipsis }
 .whole-heading { flex: 1 0 100%; margin: 0; overflow-wrap: anywhere }
-.turnout { margin: 0; color: var(--muted-foreground); font-variant-numeric: tabular-nums }
-.turnout span { white-space: nowrap }
 b { color: var(--foreground) }
 
 h2 { margin: 0 0 0.3rem; font: italic 1.15rem var(--font-heading) }

@@ -5,10 +5,9 @@ import ./question { Question }
 import ./scenery
 import ./screen
 import ./shares
+import ./sum { Sum }
 
 pub view QuestionBar(question: Question) {
-  live split = shares.turnout(question)
-
   <div class="question-bar">
     if club.questions.size > 1 {
       <label>
@@ -23,13 +22,12 @@ pub view QuestionBar(question: Question) {
     if scenery.wall_title(screen.drawing_width) != question.list.heading() {
       <p class="whole-heading">{question.list.heading()}</p>
     }
-    <p class="turnout">
-      <span><b>{question.came_in.size}</b>" came in ({@split.0}%)"</span>
-      " "
-      <span>"+ "<b>{question.absent().size}</b>" didn't ({@split.1}%)"</span>
-      " "
-      <span>"= {question.replies.size} (100%)"</span>
-    </p>
+    <Sum
+      class="turnout"
+      counts={(question.came_in.size, question.absent().size)}
+      words={("came in", "didn't")}
+      shares={shares.turnout(question)}
+    />
   </div>
 }
 
