@@ -1,6 +1,6 @@
 // A number line: which values are in view, and where each is drawn.
 import ./numbers
-import ./tags
+import ./widths
 
 pub data Axis { low: F64, high: F64, left: F64, right: F64 }
 
@@ -30,15 +30,15 @@ pub data Tick { key value: Int, x: F64, label: Text? }
 pub fn Axis.number_line(self, places: Int, width: F64) -> List<Tick> {
   @ticks(places).map(value => {
     (x, label) = (@x(F64(value)), numbers.write(value, places))
-    half = tags.half_width(label)
+    half = widths.half_with_margin(label)
     Tick { value, x, label: if half <= x <= width - half { label } else { none } }
   })
 }
 
 // Round values in view, far enough apart to be written with this many decimals.
 fn Axis.ticks(self, places: Int) -> List<Int> {
-  longest = numbers.write(whole(max(@low.abs(), @high.abs()).ceil()), places).char_count()
-  step = round_step(max(56.0, 8.0 * F64(longest) + 20.0) * @units_per_pixel())
+  longest = numbers.write(whole(max(@low.abs(), @high.abs()).ceil()), places)
+  step = round_step(widths.between_ticks(longest) * @units_per_pixel())
   var ticks = List<Int>()
   var tick = whole((@low / F64(step)).ceil()) * step
   while F64(tick) <= @high {

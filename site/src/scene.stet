@@ -4,6 +4,7 @@ import ./guest_list { GuestList }
 import ./night { Beat, Night, Standing }
 import ./readings
 import ./tags { Area, Spot, Tag }
+import ./widths
 
 pub const height = 456.0
 pub const floor_back = 130.0
@@ -105,14 +106,14 @@ fn place_ropes(night: Night, beat: Beat, axis: Axis, width: F64) -> (Rope, Rope)
 }
 
 fn rope_at(x: F64, label: Str, side: F64) -> Rope {
-  half = tags.half_width(label) + 6.0
+  half = widths.half_with_margin(label) + 6.0
   Rope { x, label, plaque_x: x + side * half, plaque_width: 2.0 * half }
 }
 
 // A number is left off if a plaque would cover any of it.
 fn place_ticks(axis: Axis, places: Int, ropes: [Rope], width: F64) -> List<Tick> {
   axis.number_line(places, width).map(tick => {
-    half = tags.half_width(tick.label else return tick)
+    half = widths.half_with_margin(tick.label else return tick)
     is_covered = ropes.any(rope => (rope.plaque_x - tick.x).abs() < rope.plaque_width / 2.0 + half)
     if is_covered { Tick { ..tick, label: none } } else { tick }
   })

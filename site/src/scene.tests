@@ -72,12 +72,12 @@ fn expect_readable_numbers(shown: Scene, width: F64) {
 
   var spans = List<(F64, F64)>()
   for rope in [shown.low, shown.high] {
-    expect rope.plaque_width >= 2.0 * tags.half_width(rope.label)
+    expect rope.plaque_width >= 2.0 * widths.half_with_margin(rope.label)
     spans.push((rope.plaque_x - rope.plaque_width / 2.0, rope.plaque_x + rope.plaque_width / 2.0))
   }
 
   for tick in shown.ticks {
-    half = tags.half_width(tick.label else continue)
+    half = widths.half_with_margin(tick.label else continue)
     spans.push((tick.x - half, tick.x + half))
   }
 

@@ -1,5 +1,6 @@
 // Name tags, and which of them there's room to show.
 import ./guest_list { GuestList }
+import ./widths
 
 pub data Area { left: F64, top: F64, right: F64, bottom: F64 }
 
@@ -10,19 +11,16 @@ pub fn Area.overlaps(self, other: Area) -> Bool {
 // `x` is the middle of the text, and `y` is its baseline.
 pub data Tag { guest: Int, text: Text, x: F64, y: F64 }
 
-const letter_width = 7.0
 const longest_name = 14
 
 // A tag that's centered on `x`, unless that would run off a drawing of this width.
 pub fn Tag.new(guest: Int, text: Str, x: F64, y: F64, width: F64) -> Tag {
-  half = min(half_width(text), width / 2.0)
+  half = min(widths.half_with_margin(text), width / 2.0)
   Tag { guest, text, x: x.clamp(half, width - half), y }
 }
 
-pub fn half_width(text: Str) -> F64 { F64(text.char_count()) * letter_width / 2.0 + 3.0 }
-
 pub fn Tag.area(self) -> Area {
-  half = half_width(@text)
+  half = widths.half_with_margin(@text)
   Area { left: @x - half, top: @y - 11.0, right: @x + half, bottom: @y + 2.0 }
 }
 

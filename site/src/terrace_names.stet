@@ -3,6 +3,7 @@
 import unicode
 import ./guest_list { GuestList }
 import ./tags { Spot }
+import ./widths
 
 const most_named = 6
 const gap = 6.0
@@ -97,36 +98,22 @@ fn Space.fit(self, left: F64, width: F64) -> F64 { max(min(left, @right - width)
 fn name_over(list: GuestList, spot: Spot, space: Space) -> Label {
   guest = list.guests[spot.guest]
   value = " · {list.number(guest.value)}"
-  text_over(cut_to(guest.name, space.right - space.left - text_width(value)) + value, spot, space)
+  text_over(cut_to(guest.name, space.right - space.left - widths.by_letter(value)) + value, spot, space)
 }
 
 fn text_over(text: Str, spot: Spot, space: Space) -> Label {
-  width = text_width(text)
+  width = widths.by_letter(text)
   Label { spot, text, left: space.fit(spot.x - width / 2.0, width), width }
 }
 
 fn cut_to(name: Str, width: F64) -> Text {
-  if text_width(name) <= width { return name }
-  var kept = "", used = letter_width("…")
+  if widths.by_letter(name) <= width { return name }
+  var kept = "", used = widths.of_letter("…")
   for letter in unicode.graphemes(name) {
-    used += letter_width(letter)
+    used += widths.of_letter(letter)
     if used > width { break }
     kept.add(letter)
   }
 
   "{kept}…"
-}
-
-// About how wide a text is at 12 pixels, so that it's hardly stretched to fit.
-pub fn text_width(text: Str) -> F64 {
-  var width = 0.0
-  for letter in unicode.graphemes(text) { width += letter_width(letter) }
-  width
-}
-
-fn letter_width(letter: Str) -> F64 {
-  if unicode.display_width(letter) > 1 { return 13.0 }
-  if "iljtfrI .,:;'-·".contains(letter) { return 3.5 }
-  if "mwMW@…".contains(letter) { return 10.5 }
-  if letter[0] is 'A'..='Z' { 8.2 } else { 6.7 }
 }

@@ -7,9 +7,9 @@ import ./readings
 import ./rooms
 import ./screen
 import ./shares
-import ./terrace_names
 import ./terrace_plan { Climber, Plan, Terrace, climber_size }
 import ./terrace_scale { Scale }
+import ./widths
 
 // The rounds' names go to the left of the hill.
 const gutter = 66.0
@@ -114,7 +114,7 @@ view Level(terrace: Terrace) {
     if terrace.runs_off_right {
       <Arrows class="runs-on high" transform="translate({terrace.right} {terrace.y}) scale(-1 1)"/>
     }
-    if F64(terrace.ropes.char_count()) * 7.0 + @arrows_room < @width {
+    if widths.by_count(terrace.ropes) + @arrows_room < @width {
       <text class="span" x={@left + @width / 2.0} y={terrace.y - 14.0}>{terrace.ropes}</text>
     }
     for i, tag in terrace.tags key i {
@@ -148,7 +148,7 @@ view Caption(terrace: Terrace) {
     <text
       class="unnamed"
       y={terrace.y - 7.0}
-      textLength={min(terrace_names.text_width(text), gutter - 3.0)}
+      textLength={min(widths.by_letter(text), gutter - 3.0)}
       lengthAdjust="spacingAndGlyphs"
     >
       {text}
