@@ -1,9 +1,9 @@
 // The dance floor, with its ropes and its guests.
 import ./axis { Tick }
+import ./cast { Bouncer, Dancer }
 import ./clock
 import ./club
 import ./drag
-import ./figures { Bouncer, Figure }
 import ./scene { Person, Rope, Scene, floor_back, floor_depth, floor_front, lean, slant }
 import ./scenery { MirrorBall, Street, Walls }
 import ./screen
@@ -142,7 +142,7 @@ view Guest(person: Person, size: F64, on.grab: PointerEvent) {
     }
     <g transform="scale({size})">
       <rect class="handle" x="-12" y="-42" width="24" height="44"/>
-      <Figure
+      <Dancer
         look={person.guest}
         is_followed={club.followed == person.guest}
         is_dancing={person.standing is :dancing | :on_rope}

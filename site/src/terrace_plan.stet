@@ -21,12 +21,13 @@ pub data Terrace {
   runs_off_right: Bool,
   ropes: Text,
   climbers: List<Climber>,
-  tags: List<Tag>,
+  labels: List<PlacedLabel>,
   unnamed: Int,
 }
 
-// `y` is the text's baseline. Its stem goes up from its guest's head to `stem_top`.
-pub data Tag { text: Text, left: F64, width: F64, y: F64, head: (F64, F64), stem_top: F64 }
+// A label at its height on the hill. `y` is the text's baseline. Its stem goes up from its guest's
+// head to `stem_top`.
+pub data PlacedLabel { text: Text, left: F64, width: F64, y: F64, head: (F64, F64), stem_top: F64 }
 
 pub data Plan { terraces: List<Terrace>, survivors: List<Climber>, roof: F64, ground: F64 }
 
@@ -93,7 +94,7 @@ fn terrace(night: Night, round: Int, scale: Scale, y: F64, names: Names) -> Terr
     runs_off_right: scale.is_off_the_edge(reading.high),
     ropes: "{low} to {high}",
     climbers: stand_leavers(night, round, scale, y),
-    tags: names.labels.map(label => tag(label, y, y - baseline(names, label.line))),
+    labels: names.labels.map(label => place(label, y, y - baseline(names, label.line))),
     unnamed: names.unnamed,
   }
 }
@@ -124,9 +125,9 @@ fn height_for(names: Names) -> F64 {
 }
 
 // A stem ends under its name, or else beside it like a flagpole.
-fn tag(label: Label, floor: F64, y: F64) -> Tag {
+fn place(label: Label, floor: F64, y: F64) -> PlacedLabel {
   is_over = label.left <= label.spot.x <= label.left + label.width
-  Tag {
+  PlacedLabel {
     text: label.text,
     left: label.left,
     width: label.width,

@@ -65,15 +65,15 @@ test "every leaver is named or counted, and no name covers a guest or another na
     for terrace in plan.terraces {
       values = terrace.climbers.map(climber => list.guests[climber.guest].value)
       piles = values.map(value => "{values.count(it => it == value)} guests · {list.number(value)}")
-      named = terrace.tags.count(tag => not piles.has(tag.text))
+      named = terrace.labels.count(label => not piles.has(label.text))
       expect named + terrace.unnamed == terrace.climbers.size
       expect terrace.unnamed == 0 or terrace.climbers.size > 6
-      for tag in terrace.tags {
+      for label in terrace.labels {
         area = Area {
-          left: tag.left,
-          top: tag.y - 12.0,
-          right: tag.left + tag.width,
-          bottom: tag.y + 4.0,
+          left: label.left,
+          top: label.y - 12.0,
+          right: label.left + label.width,
+          bottom: label.y + 4.0,
         }
 
         expect 66.0 < area.left and area.right < width and not taken.any(it => it.overlaps(area))

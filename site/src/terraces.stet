@@ -1,6 +1,6 @@
 // The three finished evenings, one above another on the same number line.
+import ./cast { Dancer }
 import ./club
-import ./figures { Figure }
 import ./lobby { ReachSlider }
 import ./night { Night }
 import ./readings
@@ -117,19 +117,19 @@ view Level(terrace: Terrace) {
     if widths.by_count(terrace.ropes) + @arrows_room < @width {
       <text class="span" x={@left + @width / 2.0} y={terrace.y - 14.0}>{terrace.ropes}</text>
     }
-    for i, tag in terrace.tags key i {
-      <path class="stem" d="M{tag.head.0} {tag.head.1}V{tag.stem_top}"/>
+    for i, label in terrace.labels key i {
+      <path class="stem" d="M{label.head.0} {label.head.1}V{label.stem_top}"/>
     }
     <Climbers climbers={terrace.climbers} is_dancing={false}/>
-    for i, tag in terrace.tags key i {
+    for i, label in terrace.labels key i {
       <text
         class="tag"
-        x={tag.left}
-        y={tag.y}
-        textLength={tag.width}
+        x={label.left}
+        y={label.y}
+        textLength={label.width}
         lengthAdjust="spacingAndGlyphs"
       >
-        {tag.text}
+        {label.text}
       </text>
     }
   </g>
@@ -167,7 +167,7 @@ view Climbers(climbers: [Climber], is_dancing: Bool) {
       data-tip="{guest.name}, {club.list.amount(guest.value)}"
       transform="translate({climber.x} {climber.y}) scale({climber_size})"
     >
-      <Figure
+      <Dancer
         look={climber.guest}
         is_dancing={is_dancing}
         is_followed={club.followed == climber.guest}

@@ -1,10 +1,10 @@
 // The cast. Each is drawn with their feet at the origin.
 
 // A guest is 40 pixels tall. `look` picks their outfit and their timing.
-pub view Figure(look: Int, is_dancing: Bool, is_followed: Bool) {
+pub view Dancer(look: Int, is_dancing: Bool, is_followed: Bool) {
   if is_followed { <ellipse class="halo" cy="-19" rx="19" ry="28"/> }
   <g
-    class="figure outfit-{look % 6}"
+    class="dancer outfit-{look % 6}"
     class.dancing={is_dancing}
     style.animation-delay="{-(look * 137 % 900)}ms"
   >

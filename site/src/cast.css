@@ -5,8 +5,8 @@
 .outfit-4 { --outfit: #9db8ff }
 .outfit-5 { --outfit: #f3ecff }
 
-/* Whatever holds a figure can set --mood to overrule the outfit. */
-.figure { color: var(--mood, var(--outfit)); transition: color 0.5s }
+/* Whatever holds a dancer can set --mood to overrule the outfit. */
+.dancer { color: var(--mood, var(--outfit)); transition: color 0.5s }
 .halo { fill: #ffffff2e; stroke: #fff; stroke-width: 2 }
 .body, .head { fill: currentColor; stroke: #140b26; stroke-width: 1 }
 .limb { fill: none; stroke: currentColor; stroke-width: 3.4; stroke-linecap: round }
