@@ -22,8 +22,6 @@ pub fn Axis.units_per_pixel(self) -> F64 { (@high - @low) / (@right - @left) }
 
 pub fn Axis.x(self, value: F64) -> F64 { @left + (value - @low) / @units_per_pixel() }
 
-pub fn Axis.shows(self, value: F64) -> Bool { @low <= value <= @high }
-
 pub data Tick { key value: Int, x: F64, label: Text? }
 
 // The ticks for a drawing of this width. A number is left off if either edge would cut it.

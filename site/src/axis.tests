@@ -18,6 +18,6 @@ test "a single value stands in the middle" {
 
 test "an axis shows every value that it's made for" (a: i32, b: i32) {
   axis = Axis.showing([F64(a), F64(b)], 0.0, 800.0)
-  expect axis.shows(F64(a)) and axis.shows(F64(b))
+  expect [a, b].all(value => axis.low <= F64(value) <= axis.high)
   expect 2 <= axis.ticks(0).size <= 15
 }

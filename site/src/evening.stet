@@ -125,7 +125,6 @@ pub fn Evening.roll_call(self, values: [Value], rounds_done: Int) -> RollCall {
   claim is_permutation(result.inside + result.outside, range_list(0, values.size))
   claim result.inside
     == range_list(0, values.size).filter(guest => @is_inside_after(rounds_done, values[guest]))
-  claim every guest in result.inside { @is_inside_after(rounds_done, values[guest]) }
   claim every guest in result.outside { not @is_inside_after(rounds_done, values[guest]) }
 
   everyone = List.filled_by(values.size, guest => guest)

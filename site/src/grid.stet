@@ -35,9 +35,11 @@ pub fn read(text: Str) -> Grid {
 
   var headings = List<Text>(), rows = List<List<Text>>()
   for line in lines {
-    is_refused = has_lone_quote(line, divider, reader.is_mid_row())
+    starts_in_quotes = reader.is_mid_row()
     outcome = reader.add_line("{line}\n")
-    if is_refused { fail Refusal.lone_quote(reader.line) }
+
+    // Only once it has the line does the reader know where that line's row starts.
+    if has_lone_quote(line, divider, starts_in_quotes) { fail Refusal.lone_quote(reader.line) }
     cells = match outcome {
       :row => reader.row.map(cell => tidy(cell))
       :need_input => continue
