@@ -1,35 +1,40 @@
 // What the editor says under its box.
-import ./admission { Decision, Party }
+import ./admission { Checked }
 import ./grid
 import ./guest_line { Fault }
+import ./guest_list { GuestList }
 import ./numbers
 import ./ropes { max_guests }
+import ./survey { Survey }
 import ./typed_list { BadLine }
 
 const most_problems = 4
 
-pub fn messages(decision: Decision) -> List<Text> {
-  match decision {
-    :admit(party) => [summary(party)]
-    :refuse(:of_list(refusal)) => explain_list(refusal)
-    :refuse(:of_sheet(refusal)) => [explain_sheet(refusal)]
-    :refuse(:no_answers) => [
-      "No column has an answer. An answer is a plain number, perhaps followed by its heading's unit, as in “170 cm” under “Height (cm)”.",
-    ]
-    :refuse(:nothing_ticked) => ["The doors open only with a question ticked."]
+pub fn messages(checked: Checked) -> List<Text> {
+  match checked {
+    :list(list) => [describe_list(list)]
+    :survey(found) => [describe_survey(found)]
+    :bad_list(refusal) => explain_list(refusal)
+    :bad_sheet(refusal) => [explain_sheet(refusal)]
   }
 }
 
-// A list's range is read back, so that a slip such as a lost minus sign can be seen.
-fn summary(party: Party) -> Text {
-  if party.questions.first() is some(first) {
-    rows = first.replies.size.with_noun("row", "rows")
-    return "{rows} and {party.questions.size.with_noun("question", "questions")}."
-  }
-
-  values = party.list.values().sorted()
-  range = "from {party.list.number(values[0])} to {party.list.amount(values[values.size - 1])}"
+// The range is read back, so that a slip such as a lost minus sign can be seen.
+fn describe_list(list: GuestList) -> Text {
+  values = list.values().sorted()
+  range = "from {list.number(values[0])} to {list.amount(values[values.size - 1])}"
   "{values.size.with_noun("guest", "guests")}, {range}."
+}
+
+fn describe_survey(found: Survey) -> Text {
+  ticked = found.offers.count(offer => found.is_ticked(offer))
+  if found.offers.is_empty() {
+    "No column has an answer. An answer is a plain number, perhaps followed by its heading's unit, as in “170 cm” under “Height (cm)”."
+  } else if ticked == 0 {
+    "The doors open only with a question ticked."
+  } else {
+    "{found.rows.with_noun("row", "rows")} and {ticked.with_noun("question", "questions")}."
+  }
 }
 
 fn explain_sheet(refusal: grid.Refusal) -> Text {

@@ -1,7 +1,7 @@
 import ./form { Form }
 import ./typed_list { TypedList }
 
-fn said_of(text: Str) -> List<Text> { messages(admission.check(Form { text }).decision) }
+fn said_of(text: Str) -> List<Text> { messages(admission.check(Form { text })) }
 
 table Remedy | advice: Str                        | comma_becomes: Str {
   point      | "a point for decimals"             | "."

@@ -42,7 +42,7 @@ pub view Editor(on.close) {
   live form = @draft.value
   live kind = if @form.picks is none { Kind.list } else { Kind.survey }
   live checked = admission.check(@form)
-  live is_ready = @checked.decision is :admit(_)
+  live is_ready = @checked.party() is not none
 
   <dialog.Dialog class="editor" aria-label="Your guest list" on.close={on.close()}>
     <form on.submit={if lists.save_and_open(@form) { on.close() }}>
@@ -66,11 +66,11 @@ pub view Editor(on.close) {
           on.input={@draft.change(it => it.text = copy value)}
         ></textarea>
       </label>
-      if @checked.survey is some(found) {
+      if @checked is :survey(found) {
         <Columns survey={found} on.pick={@draft.change(it => it.picks = copy value)}/>
       }
       <div class="check" class.refused={not @is_ready and not @form.text.is_blank()} role="status">
-        for i, line in advice.messages(@checked.decision) key i { <p>{line}</p> }
+        for i, line in advice.messages(@checked) key i { <p>{line}</p> }
       </div>
       <footer>
         // These fill only an empty box, so that they can't wipe out a list that's half typed.

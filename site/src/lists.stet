@@ -19,7 +19,7 @@ live saved = storage.slot("own-list", Form {})
 pub live own_form: Form? = if @saved.value.text.is_blank() { none } else { @saved.value }
 
 // An earlier version of the page may have saved a list or a survey that this one refuses.
-pub live own_party = admission.party_of(@saved.value)
+pub live own_party = admission.check(@saved.value).party()
 
 task return_to_own_list {
   if not router.fragment().is_empty() { return }
@@ -89,7 +89,7 @@ pub fn open_question(index: Int) {
 
 // Returns false, and changes nothing, if the form can't be read.
 pub fn save_and_open(form: Form) -> Bool {
-  party = admission.party_of(form) else return false
+  party = admission.check(form).party() else return false
   @saved.set(form)
   open(:own, party)
   true
