@@ -11,12 +11,11 @@
 .tally { white-space: nowrap }
 .tally b { font-size: 2.2rem; line-height: 1 }
 h3 { margin: 0; font: 700 1rem var(--font-sans) }
-
-/* The names follow the title, and are drawn by whoever asked for the cards. */
-h3 + :global(*) { margin: 0; color: var(--muted-foreground); overflow-wrap: anywhere }
+.names { color: var(--muted-foreground); overflow-wrap: anywhere }
+.names :global(:is(p, ul)) { margin: 0 }
 
 .verdict { align-content: center }
 .verdict .tally { grid-row: span 2; align-self: center }
 
 .group { row-gap: 0.5rem; align-content: start; align-items: center }
-.group h3 + :global(*) { grid-column: 1 / -1 }
+.group .names { grid-column: 1 / -1 }

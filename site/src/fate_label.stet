@@ -2,5 +2,7 @@
 import ./fates { Fate }
 
 pub view FateLabel(fate: Fate, ...span) {
-  <span ... class="fate-label" class.stayed={fate == :stayed} class.absent={fate == :absent}>{fate.text()}</span>
+  <span ... class="fate-label" class.stayed={fate == :stayed} class.absent={fate == :absent}>
+    {fate.text()}
+  </span>
 }

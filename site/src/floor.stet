@@ -126,7 +126,8 @@ view Guest(person: Person, size: F64, on.grab: PointerEvent) {
   live guest = club.list.guests[person.guest]
 
   // An element that hears both presses and moves keeps the pointer until it's let go. So the empty
-  // handler lets a drag go on outside the floor, and its moves bubble up to the floor's own handler.
+  // handler lets a drag go on outside the floor, and its moves bubble up to the floor's own
+  // handler.
   <g
     class="guest walker"
     data-guest={person.guest}

@@ -98,7 +98,11 @@ fn Space.fit(self, left: F64, width: F64) -> F64 { max(min(left, @right - width)
 fn name_over(list: GuestList, spot: Spot, space: Space) -> Label {
   guest = list.guests[spot.guest]
   value = " · {list.number(guest.value)}"
-  text_over(cut_to(guest.name, space.right - space.left - widths.by_letter(value)) + value, spot, space)
+  text_over(
+    cut_to(guest.name, space.right - space.left - widths.by_letter(value)) + value,
+    spot,
+    space,
+  )
 }
 
 fn text_over(text: Str, spot: Spot, space: Space) -> Label {

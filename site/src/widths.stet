@@ -10,11 +10,13 @@ const margin = 3.0
 // but too little would let it be covered or cut.
 pub fn by_count(text: Str) -> F64 { F64(text.char_count()) * character_width }
 
-// How far a centered text reaches to each side, with a margin between it and its neighbor or an edge.
+// How far a centered text reaches to each side, with a margin between it and its neighbor or an
+// edge.
 pub fn half_with_margin(text: Str) -> F64 { by_count(text) / 2.0 + margin }
 
-// The least distance from one tick to the next, given the longest number without its sign. It's more
-// than that number needs, to leave room for a minus sign, and to keep the number line uncluttered.
+// The least distance from one tick to the next, given the longest number without its sign. It's
+// more than that number needs, to leave room for a minus sign, and to keep the number line
+// uncluttered.
 pub fn between_ticks(longest: Str) -> F64 {
   max(56.0, (character_width + 1.0) * F64(longest.char_count()) + 20.0)
 }
