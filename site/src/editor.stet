@@ -7,7 +7,7 @@ import ./club
 import ./columns { Columns }
 import ./form { Form }
 import ./lists
-import ./survey { Picks }
+import ./survey { Picks, Survey }
 import ./write_back
 
 const list_example = "Ada 38\nBen 44.5\nCleo 37"
@@ -38,11 +38,23 @@ fn switch_to(kind: Kind) {
   replace_draft(Form { ..@draft.value, picks })
 }
 
+// The view reads one field at a time. Reading a whole `Checked` there, in three places, made each
+// key in the largest sheet a fifth slower.
+data Status { is_ready: Bool, messages: List<Text>, survey: Survey? }
+
+fn status_of(form: Form) -> Status {
+  checked = admission.check(form)
+  Status {
+    is_ready: checked.party() is not none,
+    messages: advice.messages(checked),
+    survey: if checked is :survey(found) { found } else { none },
+  }
+}
+
 pub view Editor(on.close) {
   live form = @draft.value
   live kind = if @form.picks is none { Kind.list } else { Kind.survey }
-  live checked = admission.check(@form)
-  live is_ready = @checked.party() is not none
+  live status = status_of(@form)
 
   <dialog.Dialog class="editor" aria-label="Your guest list" on.close={on.close()}>
     <form on.submit={if lists.save_and_open(@form) { on.close() }}>
@@ -66,17 +78,21 @@ pub view Editor(on.close) {
           on.input={@draft.change(it => it.text = copy value)}
         ></textarea>
       </label>
-      if @checked is :survey(found) {
+      if @status.survey is some(found) {
         <Columns survey={found} on.pick={@draft.change(it => it.picks = copy value)}/>
       }
-      <div class="check" class.refused={not @is_ready and not @form.text.is_blank()} role="status">
-        for i, line in advice.messages(@checked) key i { <p>{line}</p> }
+      <div
+        class="check"
+        class.refused={not @status.is_ready and not @form.text.is_blank()}
+        role="status"
+      >
+        for i, line in @status.messages key i { <p>{line}</p> }
       </div>
       <footer>
         // These fill only an empty box, so that they can't wipe out a list that's half typed.
         if @form.text.is_blank() { <CopyButtons/> }
         <button type="button" on.click={on.close()}>"Not now"</button>
-        <button class="primary" disabled={not @is_ready}>"Open the doors"</button>
+        <button class="primary" disabled={not @status.is_ready}>"Open the doors"</button>
       </footer>
     </form>
   </dialog.Dialog>
