@@ -1,5 +1,5 @@
 // One line of a list, read as a name and a number. README.md's "How a line is read" has these rules
-// in the same words and the same order.
+// in the same order.
 import unicode
 import ./numbers { Misread, Written }
 
